@@ -1,0 +1,120 @@
+// How the dog reacts to a noise, and what it teaches him.
+import ./noise { Noise, likeness }
+import ./reaction { Reaction, reaction_to }
+import ./rescue { Rescue }
+
+const most_stress = 100
+const relief_from_settling = 20
+
+pub type Stress = Int where 0 <= it <= most_stress
+
+pub data Memory { noise: Noise, reaction: Reaction }
+
+// What he's showing after a noise. Unease is how he felt about that noise, leaving stress aside.
+pub data Response { reaction: Reaction, unease: Int }
+
+pub type Dog {
+  pub readonly rescue: Rescue,
+  pub readonly memories: List<Memory> = [],
+  pub readonly stress: Stress = 0,
+  pub readonly showing: Response? = none,
+}
+
+pub fn Dog.new(rescue: Rescue) -> Dog { Dog { rescue } }
+
+// Any dog minds a noise more if it's deep, sudden or close.
+fn instinct(noise: Noise) -> Int {
+  55 + 6 * noise.depth + 13 * noise.suddenness - 14 * noise.distance
+}
+
+fn old_feelings(rescue: Rescue, noise: Noise) -> Int {
+  7 * likeness(rescue.dreads, noise) - 5 * likeness(rescue.used_to, noise)
+}
+
+// Comfort and fear both spread by this one measure, so neither reaches further than the other.
+fn Memory.pull_on(self, noise: Noise) -> Int { @reaction.lesson * likeness(@noise, noise) }
+
+// How much he'd mind this noise if he were carrying no stress.
+pub fn Dog.unease(self, noise: Noise) -> Int {
+  instinct(noise) + old_feelings(@rescue, noise) + @memories.sum(memory => memory.pull_on(noise))
+}
+
+pub fn Dog.would_react(self, noise: Noise) -> Reaction { reaction_to(@unease(noise) + @stress) }
+
+pub fn Dog.is_warning(self) -> Bool {
+  @showing is some(response) and not response.reaction.is_calm()
+}
+
+// He hears a noise that nobody can stop, such as a slammed door or a machine.
+pub fn Dog.overhear(edit self, noise: Noise) -> Reaction {
+  claim result == (old self).would_react(noise)
+  claim has_taken_in(old self, self, Memory { noise, reaction: result })
+
+  reaction = @would_react(noise)
+  @take_in(Memory { noise, reaction })
+  reaction
+}
+
+// His owner breaks off a practice noise at the first bad sign. So one that would be too much only
+// draws a warning, unless he's warning already and the owner has chosen to push on.
+pub fn Dog.practice(edit self, noise: Noise) -> Reaction {
+  spec untempered = (old self).would_react(noise)
+  claim if result == :panic { (old self).is_warning() }
+  claim result
+    == if untempered == :panic and not (old self).is_warning() { :warning } else { untempered }
+  claim has_taken_in(old self, self, Memory { noise, reaction: result })
+
+  // An owner who heeds every warning never makes him more afraid of anything.
+  claim if not (old self).is_warning() {
+    every other: Noise { @unease(other) <= (old self).unease(other) }
+  }
+
+  var reaction = @would_react(noise)
+  if reaction == :panic and not @is_warning() { reaction = :warning }
+  @take_in(Memory { noise, reaction })
+  reaction
+}
+
+fn Dog.take_in(edit self, memory: Memory) {
+  claim has_taken_in(old self, self, memory)
+
+  @showing = Response { reaction: memory.reaction, unease: @unease(memory.noise) }
+  @stress = (@stress + memory.reaction.strain).clamp(0, most_stress)
+  @memories.push(memory)
+}
+
+// He remembers the noise and shows how he took it. Calm eases every noise that's like it, panic
+// worsens exactly the same ones, and his feelings about the rest stay as they were.
+spec fn has_taken_in(before: Dog, after: Dog, memory: Memory) -> Bool {
+  after.rescue == before.rescue
+    and after.memories == before.memories + [memory]
+    and after.showing == Response { reaction: memory.reaction, unease: before.unease(memory.noise) }
+    and every other: Noise {
+      change = after.unease(other) - before.unease(other)
+      if likeness(memory.noise, other) == 0 or memory.reaction == :warning {
+        change == 0
+      } else if memory.reaction == :panic {
+        change > 0
+      } else {
+        change < 0
+      }
+    }
+}
+
+// A quiet while with something to chew.
+pub fn Dog.settle(edit self) {
+  claim @memories == old @memories and @showing is none
+  claim @stress < old @stress or @stress == 0
+
+  @stress = max(0, @stress - relief_from_settling)
+  @showing = none
+}
+
+// Sleep only takes half of his stress away, so a hard day reaches into the next.
+pub fn Dog.sleep(edit self) {
+  claim @memories == old @memories and @showing is none
+  claim @stress == old @stress / 2
+
+  @stress /= 2
+  @showing = none
+}

@@ -1,0 +1,44 @@
+// Biscuit's past doesn't touch this noise, so his unease is 55 + 6 * 0 + 13 * 2 - 14 * 3 = 39.
+const tinkle = Noise(0, 2, 3)
+const bang = Noise(5, 5, 0)
+
+test "a calm noise comforts him about others, by how alike they are" {
+  before = Dog(:biscuit)
+  var dog = copy before
+  expect dog.unease(tinkle) == 39
+  expect dog.practice(tinkle) == :curious
+  others = [tinkle, Noise(1, 2, 3), Noise(1, 3, 3), Noise(1, 3, 2), Noise(2, 3, 2)]
+  expect others.map(noise => dog.unease(noise) - before.unease(noise)) == [-8, -6, -4, -2, 0]
+}
+
+test "a fright spreads just as widely" {
+  before = Dog(:biscuit)
+  var dog = copy before
+  expect dog.overhear(bang) == :panic
+  others = [bang, Noise(4, 5, 0), Noise(4, 4, 0), Noise(4, 4, 1), Noise(3, 4, 1)]
+  expect others.map(noise => dog.unease(noise) - before.unease(noise)) == [20, 15, 10, 5, 0]
+}
+
+test "even the worst practice draws a warning first, and again after he has settled" {
+  var dog = Dog(:moss)
+  expect dog.practice(bang) == :warning
+  dog.settle()
+  expect dog.practice(bang) == :warning
+  expect dog.practice(bang) == :panic
+}
+
+test "stress makes a noise that he could manage too hard, and half of it is there next day" {
+  var dog = Dog(:biscuit)
+  _ = dog.overhear(bang)
+  expect dog.stress == 45 and dog.would_react(tinkle) == :panic
+  dog.sleep()
+  expect dog.stress == 22 and dog.would_react(tinkle) == :warning
+  dog.settle()
+  expect dog.stress == 2 and dog.would_react(tinkle) == :watchful
+}
+
+test "each dog's past sets him apart" {
+  thunder = Noise(5, 3, 1)
+  expect Dog(:pepper).unease(thunder) == 110
+  expect Dog(:moss).unease(thunder) == 138
+}

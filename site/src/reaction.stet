@@ -1,0 +1,26 @@
+// The five ways that he can take a noise, from the calmest to the worst.
+
+// A lesson is added to his unease about noises like the one he heard, so comfort is negative. He
+// learns most at the edge of what he can manage, but that's also what tires him.
+pub table Reaction | lesson: Int | strain: Int {
+  asleep           | -1          | -3
+  curious          | -2          | 4
+  watchful         | -3          | 10
+  warning          | 0           | 25
+  panic            | 5           | 45
+}
+
+pub fn Reaction.is_calm(self) -> Bool { self is :asleep | :curious | :watchful }
+
+// Pressure is his unease about a noise, plus the stress that he's carrying.
+pub table reaction_to(pressure: Int) -> Reaction {
+  ..=19   => :asleep
+  20..=39 => :curious
+  40..=59 => :watchful
+  60..=79 => :warning
+  else    => :panic
+}
+
+pub proof fn more_pressure_is_never_calmer(less: Int, more: Int) {
+  claim if less <= more { Int(reaction_to(less)) <= Int(reaction_to(more)) }
+}
