@@ -1,0 +1,16 @@
+// The machines on the notice. One starts up every Monday morning.
+import ./calendar { Day }
+import ./noise { Noise }
+
+pub table Machine | title: Str    | day: Day | noise: Noise {
+  generator       | "Generator"   | 3        | Noise(4, 1, 2)
+  saw             | "Stone saw"   | 6        | Noise(0, 3, 1)
+  digger          | "Digger"      | 9        | Noise(4, 3, 1)
+  scaffolding     | "Scaffolding" | 12       | Noise(1, 5, 2)
+  jackhammer      | "Jackhammer"  | 15       | Noise(3, 5, 1)
+  pile_driver     | "Pile driver" | 18       | Noise(5, 5, 1)
+}
+
+pub fn arriving_on(day: Day) -> Machine? { Machine.all.first_where(machine => machine.day == day) }
+
+pub fn next_after(day: Day) -> Machine? { Machine.all.first_where(machine => machine.day > day) }

@@ -1,0 +1,28 @@
+import ./calendar
+import ./props
+
+test "the machines come on six Mondays, and the pile driver is six weeks after the first day" {
+  expect Machine.all.map(machine => calendar.date(machine.day))
+    == ["March 8", "March 15", "March 22", "March 29", "April 5", "April 12"]
+  expect Machine.all.all(machine => calendar.weekday(machine.day) == "Monday")
+  expect calendar.days_since_start(Machine.pile_driver.day) == 42
+}
+
+test "each machine comes on its day, and the first morning is quiet" (seed: u32, machine: Machine) {
+  expect morning_sound(seed, machine.day)
+    == Sound { source: :machine(machine), noise: machine.noise }
+  expect morning_sound(seed, 0) is none
+}
+
+test "some mornings bring an accident and some don't, and any accident can happen" {
+  sounds = List.filled_by(200, seed => morning_sound(u32(seed), 1))
+  expect 60 <= sounds.count(sound => sound is none) <= 100
+  for accident in Accident.all {
+    expect sounds.has(Sound { source: :accident(accident), noise: accident.noise })
+  }
+}
+
+test "nothing in the house can make the pile driver's noise" {
+  expect not props.can_be_made(Machine.pile_driver.noise)
+  expect props.nearest_practice(Machine.pile_driver.noise) == Noise(5, 3, 1)
+}
