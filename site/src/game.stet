@@ -1,0 +1,118 @@
+// The six weeks: the moves that a player can make, and the diary that records what he hears.
+import ./calendar { Day, last_day }
+import ./dog { Dog, Memory }
+import ./machines { Machine }
+import ./mornings { Source, morning_sound }
+import ./noise { Noise }
+import ./props { can_be_made }
+import ./reaction { Reaction }
+import ./rescue { Rescue }
+
+pub const turns_a_day = 4
+
+pub type Turns = Int where 0 <= it <= turns_a_day
+
+pub type Move = practice(Noise) | settle | next_day
+
+pub data Entry { day: Day, source: Source, noise: Noise, reaction: Reaction }
+
+pub type Game {
+  pub readonly seed: u32,
+  pub readonly dog: Dog,
+  pub readonly day: Day = 0,
+  pub readonly turns_left: Turns = turns_a_day,
+  pub readonly diary: List<Entry> = [],
+}
+  // The diary has every noise that he has heard here, in the order that he heard them.
+  claim @diary.map(entry => Memory { noise: entry.noise, reaction: entry.reaction })
+    == @dog.memories
+  claim every entry in @diary { entry.day <= @day }
+  claim every i in 1..@diary.size { @diary[i - 1].day <= @diary[i].day }
+
+  // Practice is only ever too much straight after a bad sign on the same day.
+  claim every i, entry in @diary {
+    if entry.source == :practice and entry.reaction == :panic {
+      i > 0 and is_bad_sign(@diary[i - 1], entry.day)
+    }
+  }
+  claim if @dog.is_warning() {
+    @diary.size > 0 and is_bad_sign(@diary[@diary.size - 1], @day)
+  }
+
+spec fn is_bad_sign(entry: Entry, day: Day) -> Bool {
+  entry.day == day and entry.reaction is :warning | :panic
+}
+
+pub fn Game.new(rescue: Rescue, seed: u32) -> Game { Game { seed, dog: Dog(rescue) } }
+
+pub fn Game.is_over(self) -> Bool { @day == last_day }
+
+pub fn Game.allows(self, move: Move) -> Bool {
+  if @is_over() { return false }
+  match move {
+    :practice(noise) => @turns_left > 0 and can_be_made(noise)
+    :settle => @turns_left > 0
+    :next_day => true
+  }
+}
+
+// A move that isn't allowed changes nothing.
+pub fn Game.play(edit self, move: Move) {
+  claim if not (old self).allows(move) { identical(self, old self) }
+
+  // Nothing that's been written in the diary is ever changed.
+  claim @diary.size >= old @diary.size and @diary[..old @diary.size] == old @diary
+
+  if not @allows(move) { return }
+  match move {
+    :practice(noise) => @practice(noise)
+    :settle => @settle()
+    :next_day => @start_next_day()
+  }
+}
+
+fn Game.practice(edit self, noise: Noise) {
+  require @turns_left > 0
+  claim @diary.last() is some(entry) and entry.source == :practice and entry.noise == noise
+
+  reaction = @dog.practice(noise)
+  @diary.push(Entry { day: @day, source: :practice, noise, reaction })
+  @turns_left -= 1
+}
+
+fn Game.settle(edit self) {
+  require @turns_left > 0
+
+  @dog.settle()
+  @turns_left -= 1
+}
+
+// He spends any turns that are left over in settling, so stopping early is never wasted.
+fn Game.start_next_day(edit self) {
+  require @day < last_day
+
+  while @turns_left > 0 { @settle() }
+  @dog.sleep()
+  @day += 1
+  @turns_left = turns_a_day
+  if morning_sound(@seed, @day) is some(sound) {
+    reaction = @dog.overhear(sound.noise)
+    @diary.push(Entry { day: @day, source: sound.source, noise: sound.noise, reaction })
+  }
+}
+
+pub fn replay(rescue: Rescue, seed: u32, moves: [Move]) -> Game {
+  var game = Game(rescue, seed)
+  for move in moves { game.play(move) }
+  game
+}
+
+// The entry that he's still reacting to, if he hasn't settled or slept since.
+pub fn Game.fresh_entry(self) -> Entry? {
+  if @dog.showing is none { none } else { @diary.last() }
+}
+
+// How he took a machine, once it has come.
+pub fn Game.reaction_to(self, machine: Machine) -> Reaction? {
+  @diary.first_where(entry => entry.source == :machine(machine))?.reaction
+}

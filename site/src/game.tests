@@ -1,0 +1,67 @@
+import ./props
+
+const tinkle = Noise(0, 2, 3)
+const slam = Noise(3, 5, 0)
+
+test "a day has four turns, and a fifth changes nothing" {
+  var game = replay(:biscuit, 1, [:practice(tinkle), :settle, :practice(tinkle), :settle])
+  expect game.turns_left == 0 and game.diary.size == 2
+  before = copy game
+  game.play(:practice(tinkle))
+  game.play(:settle)
+  expect game == before
+  game.play(:next_day)
+  expect game.day == 1 and game.turns_left == 4
+}
+
+test "a noise that the house can't make is refused" {
+  expect replay(:biscuit, 1, [:practice(Noise(5, 4, 3))]) == Game(:biscuit, 1)
+}
+
+test "ending a day early is the same as spending its turns on settling" (seed: u32) {
+  early = replay(:moss, seed, [:practice(slam), :practice(slam), :next_day])
+  expect early
+    == replay(:moss, seed, [:practice(slam), :practice(slam), :settle, :settle, :next_day])
+}
+
+test "yesterday's warning doesn't count today" {
+  game = replay(:moss, quiet_seed(), [:practice(slam), :next_day, :practice(slam), :practice(slam)])
+  expect game.diary.map(entry => entry.reaction) == [:warning, :warning, :panic]
+}
+
+fn quiet_seed() -> u32 {
+  var seed: u32 = 0
+  while morning_sound(seed, 1) is not none { seed += 1 }
+  seed
+}
+
+test "the game ends with the pile driver" (seed: u32) {
+  game = replay(:pepper, seed, List.filled(25, Move.next_day))
+  expect game.is_over() and not game.allows(:settle) and not game.allows(:next_day)
+  expect game.diary.last()?.source == :machine(:pile_driver)
+  expect Machine.all.all(machine => game.reaction_to(machine) is not none)
+}
+
+test "the diary has each morning's noise, and then that day's practice" (
+  rescue: Rescue,
+  seed: u32,
+  days: List<List<Noise>>,
+) {
+  var game = Game(rescue, seed)
+  var expected = List<(Int, Source, Noise)>()
+  for day in 0..18 {
+    wanted = days.get(day) else []
+    for turn, wish in wanted {
+      noise = props.nearest_practice(wish)
+      game.play(:practice(noise))
+      if turn < 4 { expected.push((day, :practice, noise)) }
+    }
+
+    game.play(:next_day)
+    if morning_sound(seed, day + 1) is some(sound) {
+      expected.push((day + 1, sound.source, sound.noise))
+    }
+  }
+
+  expect game.diary.map(entry => (Int(entry.day), entry.source, entry.noise)) == expected
+}
