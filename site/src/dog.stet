@@ -19,6 +19,7 @@ pub type Dog {
   pub readonly stress: Stress = 0,
   pub readonly showing: Response? = none,
 }
+  claim if @is_warning() { @stress >= Reaction.warning.strain }
 
 pub fn Dog.new(rescue: Rescue) -> Dog { Dog { rescue } }
 
@@ -39,7 +40,15 @@ pub fn Dog.unease(self, noise: Noise) -> Int {
   instinct(noise) + old_feelings(@rescue, noise) + @memories.sum(memory => memory.pull_on(noise))
 }
 
-pub fn Dog.would_react(self, noise: Noise) -> Reaction { reaction_to(@unease(noise) + @stress) }
+// No amount of comfort cancels stress, so a dog who's wound up can't sleep through anything.
+pub fn Dog.would_react(self, noise: Noise) -> Reaction {
+  claim Int(result) >= Int(@would_react_rested(noise))
+  claim if @stress == 0 { result == @would_react_rested(noise) }
+
+  reaction_to(max(0, @unease(noise)) + @stress)
+}
+
+pub fn Dog.would_react_rested(self, noise: Noise) -> Reaction { reaction_to(@unease(noise)) }
 
 pub fn Dog.is_warning(self) -> Bool {
   @showing is some(response) and not response.reaction.is_calm()

@@ -1,0 +1,49 @@
+// What the player can see of his feelings. Each sign tells of something different: his ears of the
+// noise, his appetite of the stress he's carrying, and his tail of the two together.
+import ./dog { Dog, Stress }
+import ./reaction { Reaction, reaction_to }
+
+pub type Ears = loose | pricked | sideways | back | flat
+pub type Tail = resting | wagging | stiff | tucked | trembling
+pub type Appetite = eager | slow | leaves_it | turns_away
+
+// The reaction is none while he has no noise to react to.
+pub data Signs { ears: Ears, tail: Tail, appetite: Appetite, reaction: Reaction? }
+
+table ears_for(reaction: Reaction) -> Ears {
+  :asleep   => :loose
+  :curious  => :pricked
+  :watchful => :sideways
+  :warning  => :back
+  :panic    => :flat
+}
+
+table tail_for(reaction: Reaction) -> Tail {
+  :asleep   => :resting
+  :curious  => :wagging
+  :watchful => :stiff
+  :warning  => :tucked
+  :panic    => :trembling
+}
+
+table appetite_for(stress: Stress) -> Appetite {
+  0..=9   => :eager
+  10..=24 => :slow
+  25..=44 => :leaves_it
+  else    => :turns_away
+}
+
+pub fn signs_of(dog: Dog) -> Signs {
+  claim dog.is_warning() == (result.tail is :tucked | :trembling)
+  claim if dog.is_warning() { result.appetite is :leaves_it | :turns_away }
+
+  appetite = appetite_for(dog.stress)
+  response = dog.showing
+    else return Signs { ears: :loose, tail: :resting, appetite, reaction: none }
+  Signs {
+    ears: ears_for(reaction_to(response.unease)),
+    tail: tail_for(response.reaction),
+    appetite,
+    reaction: response.reaction,
+  }
+}
