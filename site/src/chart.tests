@@ -3,7 +3,7 @@ import ./game { Move, replay }
 test "the map starts blank" { expect count_marked(Game(:biscuit, 1), :unknown) == 144 }
 
 test "one noise charts itself and its neighbors, as he'd take them now" {
-  // His unease about the first is 13, and about the others 19, 26, 27 and 39, less what he learned.
+  // His unease about the first is 15, and about the next three 19, 25 and 26, less what he learned.
   game = replay(:biscuit, 1, [:practice(Noise(0, 0, 3))])
   expect mark(game, Noise(0, 0, 3)) == :sleeps
   expect mark(game, Noise(1, 0, 3)) == :sleeps
@@ -14,9 +14,9 @@ test "one noise charts itself and its neighbors, as he'd take them now" {
 }
 
 test "a fright takes back ground that he had won" {
-  // His unease about the murmur goes from 26 down to 17, and the panic adds 5 to that.
+  // His unease about the murmur goes from 25 down to 19, and the panic adds 5 to that.
   murmur = Noise(0, 1, 3)
-  var game = replay(:biscuit, 1, [:practice(Noise(0, 0, 3)), :practice(Noise(0, 2, 3))])
+  var game = replay(:biscuit, 1, [:practice(Noise(0, 0, 3)), :practice(Noise(0, 0, 3))])
   expect mark(game, murmur) == :sleeps
   for _ in 0..2 { game.play(:practice(Noise(0, 3, 2))) }
   expect game.diary.last()?.reaction == :panic

@@ -25,11 +25,11 @@ pub fn Dog.new(rescue: Rescue) -> Dog { Dog { rescue } }
 
 // Any dog minds a noise more if it's deep, sudden or close.
 fn instinct(noise: Noise) -> Int {
-  55 + 6 * noise.depth + 13 * noise.suddenness - 14 * noise.distance
+  48 + 4 * noise.depth + 10 * noise.suddenness - 11 * noise.distance
 }
 
 fn old_feelings(rescue: Rescue, noise: Noise) -> Int {
-  7 * likeness(rescue.dreads, noise) - 5 * likeness(rescue.used_to, noise)
+  5 * likeness(rescue.dreads, noise) - 4 * likeness(rescue.used_to, noise)
 }
 
 // Comfort and fear both spread by this one measure, so neither reaches further than the other.

@@ -1,14 +1,14 @@
-// Biscuit's past doesn't touch this noise, so his unease is 55 + 6 * 0 + 13 * 2 - 14 * 3 = 39.
+// Biscuit's past doesn't touch this noise, so his unease is 48 + 4 * 0 + 10 * 2 - 11 * 3 = 35.
 const tinkle = Noise(0, 2, 3)
 const bang = Noise(5, 5, 0)
 
 test "a calm noise comforts him about others, by how alike they are" {
   before = Dog(:biscuit)
   var dog = copy before
-  expect dog.unease(tinkle) == 39
+  expect dog.unease(tinkle) == 35
   expect dog.practice(tinkle) == :curious
   others = [tinkle, Noise(1, 2, 3), Noise(1, 3, 3), Noise(1, 3, 2), Noise(2, 3, 2)]
-  expect others.map(noise => dog.unease(noise) - before.unease(noise)) == [-8, -6, -4, -2, 0]
+  expect others.map(noise => dog.unease(noise) - before.unease(noise)) == [-16, -12, -8, -4, 0]
 }
 
 test "a fright spreads just as widely" {
@@ -32,13 +32,13 @@ test "stress makes a noise that he could manage too hard, and half of it is ther
   _ = dog.overhear(bang)
   expect dog.stress == 45 and dog.would_react(tinkle) == :panic
   dog.sleep()
-  expect dog.stress == 22 and dog.would_react(tinkle) == :warning
+  expect dog.stress == 22 and dog.would_react(tinkle) == :watchful
   dog.settle()
-  expect dog.stress == 2 and dog.would_react(tinkle) == :watchful
+  expect dog.stress == 2 and dog.would_react(tinkle) == :curious
 }
 
 test "each dog's past sets him apart" {
   thunder = Noise(5, 3, 1)
-  expect Dog(:pepper).unease(thunder) == 110
-  expect Dog(:moss).unease(thunder) == 138
+  expect Dog(:pepper).unease(thunder) == 87
+  expect Dog(:moss).unease(thunder) == 107
 }

@@ -4,18 +4,19 @@ import ./calendar { Day }
 import ./machines { Machine }
 import ./noise { Noise }
 
+// The mildest come first.
 pub table Accident | title: Str                       | noise: Noise {
   kettle           | "The kettle whistles"            | Noise(0, 1, 2)
-  spoon            | "A spoon hits the floor"         | Noise(0, 4, 2)
-  doorbell         | "The doorbell rings"             | Noise(1, 3, 2)
-  bottles          | "Someone tips out their bottles" | Noise(1, 4, 3)
-  sneeze           | "You sneeze"                     | Noise(2, 3, 1)
-  gate             | "The wind bangs the gate"        | Noise(2, 5, 3)
-  book             | "A book slides off the sofa"     | Noise(3, 3, 1)
   motorbike        | "A motorbike tears past"         | Noise(3, 2, 3)
   washer           | "The washing machine spins"      | Noise(4, 1, 2)
-  truck            | "The garbage truck drops a bin"  | Noise(4, 4, 3)
   thunder          | "Thunder rolls over the town"    | Noise(5, 2, 3)
+  bottles          | "Someone tips out their bottles" | Noise(1, 4, 3)
+  doorbell         | "The doorbell rings"             | Noise(1, 3, 2)
+  spoon            | "A spoon hits the floor"         | Noise(0, 4, 2)
+  truck            | "The garbage truck drops a bin"  | Noise(4, 4, 3)
+  gate             | "The wind bangs the gate"        | Noise(2, 5, 3)
+  sneeze           | "You sneeze"                     | Noise(2, 3, 1)
+  book             | "A book slides off the sofa"     | Noise(3, 3, 1)
 }
 
 pub type Source = practice | accident(Accident) | machine(Machine)
@@ -32,6 +33,8 @@ pub fn morning_sound(seed: u32, day: Day) -> Sound? {
 
   var rng = random.stream(seed, day)
   if day == 0 or rng.below(5) < 2 { return none }
-  accident = Accident.all[rng.below(Accident.all.size)]
+
+  // The worst accidents wait until there's been time to prepare for them.
+  accident = Accident.all[rng.below(min(3 + day, Accident.all.size))]
   Sound { source: :accident(accident), noise: accident.noise }
 }

@@ -15,10 +15,16 @@ test "each machine comes on its day, and the first morning is quiet" (seed: u32,
 }
 
 test "some mornings bring an accident and some don't, and any accident can happen" {
-  sounds = List.filled_by(200, seed => morning_sound(u32(seed), 1))
+  sounds = List.filled_by(200, seed => morning_sound(u32(seed), 10))
   expect 60 <= sounds.count(sound => sound is none) <= 100
   for accident in Accident.all {
     expect sounds.has(Sound { source: :accident(accident), noise: accident.noise })
+  }
+}
+
+test "the first week's accidents are the mild ones" (seed: u32) {
+  if morning_sound(seed, 1)?.source is some(:accident(accident)) {
+    expect accident is :kettle | :motorbike | :washer | :thunder
   }
 }
 

@@ -4,8 +4,8 @@
 // learns most at the edge of what he can manage, but that's also what tires him.
 pub table Reaction | lesson: Int | strain: Int {
   asleep           | -1          | -3
-  curious          | -2          | 4
-  watchful         | -3          | 10
+  curious          | -4          | 3
+  watchful         | -5          | 9
   warning          | 0           | 25
   panic            | 5           | 45
 }

@@ -1,0 +1,55 @@
+// Ways to play a whole game, each going only by what the page shows.
+import ./chart
+import ./game { Game, Move }
+import ./machines
+import ./noise { Noise, every_noise, steps_apart }
+import ./props
+import ./rescue { Rescue }
+import ./signs { signs_of }
+
+pub type Owner = idle | reckless | timid | careful
+
+pub fn moves_of(owner: Owner, rescue: Rescue, seed: u32) -> List<Move> {
+  var game = Game(rescue, seed), moves = List<Move>()
+  while not game.is_over() {
+    move = next_move(owner, game)
+    game.play(move)
+    moves.push(move)
+  }
+
+  moves
+}
+
+fn next_move(owner: Owner, game: Game) -> Move {
+  machine = machines.next_after(game.day) else panic("the game is over")
+  if game.turns_left == 0 { return :next_day }
+  match owner {
+    :idle => :next_day
+    :reckless => :practice(props.nearest_practice(machine.noise))
+    :timid => :practice(Noise(0, 0, 3))
+    :careful => careful_move(game, machine.noise)
+  }
+}
+
+// The careful owner edges toward the next machine along what the map shows that he can cope with.
+// She eases off when he's slow to take a treat, and stops when he won't take one.
+fn careful_move(game: Game, goal: Noise) -> Move {
+  appetite = signs_of(game.dog).appetite
+  if appetite is :leaves_it | :turns_away { return :settle }
+  safe = every_noise().filter(noise => props.can_be_made(noise) and is_safe(game, noise))
+  wanted: chart.Mark = if appetite == :eager { :copes } else { :sleeps }
+  best = safe.min_by(noise => (detour(game, noise, goal, wanted), noise.suddenness))
+  :practice(best else Noise(2, 0, 3))
+}
+
+fn is_safe(game: Game, noise: Noise) -> Bool {
+  has_just_failed = game.diary.any(entry => {
+    entry.noise == noise and entry.day >= game.day - 1 and not entry.reaction.is_calm()
+  })
+
+  not has_just_failed and chart.mark(game, noise) is :copes | :sleeps
+}
+
+fn detour(game: Game, noise: Noise, goal: Noise, wanted: chart.Mark) -> Int {
+  2 * steps_apart(noise, goal) + (if chart.mark(game, noise) == wanted { 0 } else { 3 })
+}
