@@ -1,4 +1,5 @@
 // The six weeks: the moves that a player can make, and the diary that records what he hears.
+import json { Json }
 import ./calendar { Day, last_day }
 import ./dog { Dog, Memory }
 import ./machines { Machine }
@@ -13,6 +14,7 @@ pub const turns_a_day = 4
 pub type Turns = Int where 0 <= it <= turns_a_day
 
 pub type Move = practice(Noise) | settle | next_day
+pub Move is Json
 
 pub data Entry { day: Day, source: Source, noise: Noise, reaction: Reaction }
 

@@ -1,4 +1,5 @@
 // A noise, as a dog hears it, and how alike two noises are.
+import json { Json }
 
 // From 0, which is shrill, to 5, which is felt through the floor.
 pub type Depth = Int where 0 <= it <= 5
@@ -10,6 +11,7 @@ pub type Suddenness = Int where 0 <= it <= 5
 pub type Distance = Int where 0 <= it <= 3
 
 pub data Noise { depth: Depth, suddenness: Suddenness, distance: Distance }
+pub Noise is Json
 
 // Noises that are this many steps apart have nothing in common.
 pub const reach = 4

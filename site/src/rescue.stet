@@ -1,5 +1,6 @@
 // The dogs at the shelter. Each comes with a past: one noise that he dreads, and one that he's
 // used to.
+import json { Json }
 import ./noise { Noise }
 
 pub table Rescue | title: Str | dreads: Noise  | used_to: Noise {
@@ -7,3 +8,5 @@ pub table Rescue | title: Str | dreads: Noise  | used_to: Noise {
   pepper         | "Pepper"   | Noise(3, 4, 0) | Noise(1, 2, 2)
   moss           | "Moss"     | Noise(5, 3, 1) | Noise(2, 2, 1)
 }
+
+pub Rescue is Json
