@@ -1,0 +1,1 @@
+.sky { fill: var(--sky); transition: fill 1.2s; }

@@ -1,0 +1,96 @@
+// The parts of the scene that stay put: the site on the left, the house cut open, and the garden.
+// The scene is 1000 by 400.
+
+// The building's frame gains a floor for each week that has gone by.
+pub view SiteGround(floors: Int) {
+  <path d="M0 250h26v-44h34v26h30v-50h40v68h36v-34h44v-22h56V320H0Z" fill="#33261f" opacity="0.07"/>
+  <g fill="none" stroke="#a9715a" stroke-width="4" opacity="0.55">
+    for floor in 0..floors {
+      <path d="M14 {296 - 36 * floor}v-36h132v36M58 {296 - 36 * floor}v-36M102 {296 - 36 * floor}v-36"/>
+    }
+  </g>
+  <path d="M0 292Q60 280 130 288T270 286V400H0Z" fill="#c9a678"/>
+}
+
+pub view Fence() {
+  <rect y="376" width="270" height="24" fill="#b3aa9b"/>
+  for i in 0..11 {
+    <path
+      d="M{24 * i} 380V320l11-8 11 8V380Z"
+      fill={if i % 2 == 0 { "#5f8d82" } else { "#6a988c" }}
+    />
+  }
+  <g transform="translate(150 322) rotate(-3)">
+    <rect width="62" height="52" rx="2" fill="#fffcf4"/>
+    <rect width="62" height="14" rx="2" fill="#f2b632"/>
+    <text x="31" y="11" text-anchor="middle" font-size="11" font-weight="700" fill="#33261f">
+      "NOTICE"
+    </text>
+    <path d="M8 23h46M8 30h38M8 37h44M8 44h28" stroke="#a89a88" stroke-width="2"/>
+  </g>
+}
+
+pub view Garden() {
+  <rect x="968" y="170" width="16" height="170" fill="#8d6a4a"/>
+  <circle cx="978" cy="130" r="64" fill="#7fa868"/>
+  <circle cx="936" cy="168" r="34" fill="#8fb676"/>
+  <path d="M880 300q20-26 44-8 24-22 46-2 16-12 30-2V340H880Z" fill="#6c9660"/>
+  <rect x="880" y="326" width="120" height="74" fill="#a3c27e"/>
+}
+
+pub view House() {
+  <rect x="268" y="40" width="500" height="290" fill="#d5e2d6"/>
+  <rect x="768" y="40" width="120" height="290" fill="#f6e7bf"/>
+  <rect x="268" y="326" width="500" height="74" fill="#d9b489"/>
+  <path
+    d="M268 348H768M268 374H768M380 326v22M600 326v22M690 348v26M330 374v26M560 374v26"
+    stroke="#c8a074"
+    stroke-width="2"
+  />
+  <rect x="268" y="314" width="500" height="12" fill="#f7f3e8"/>
+  <ellipse cx="450" cy="366" rx="172" ry="24" fill="#efdcc0"/>
+  <LivingRoom/>
+  <Kitchen/>
+  <path d="M262 40h12V400h-12ZM762 40h12V170h-12ZM882 40h12V400h-12Z" fill="#b5694d"/>
+  <rect x="765" y="170" width="6" height="230" fill="#f7f3e8"/>
+  <path d="M240 46 290 0H866l50 46Z" fill="#6d4c47"/>
+  <path d="M274 15H882M257 31H899" stroke="#5b3e3a" stroke-width="2"/>
+}
+
+view LivingRoom() {
+  <rect
+    x="520"
+    y="84"
+    width="128"
+    height="116"
+    rx="3"
+    class="sky"
+    stroke="#f7f3e8"
+    stroke-width="8"
+  />
+  <path d="M584 84V200M520 142H648" stroke="#f7f3e8" stroke-width="4"/>
+  <path
+    d="M506 72h34C540 130 526 160 530 214H506ZM662 72H628C628 130 642 160 638 214h24Z"
+    fill="#dd9a7c"
+  />
+  <path d="M498 72H670" stroke="#8d6a4a" stroke-width="4" stroke-linecap="round"/>
+  <rect x="300" y="76" width="52" height="42" fill="#fffcf4" stroke="#8d6a4a" stroke-width="4"/>
+  <path d="M304 114l15-22 10 13 7-7 12 16Z" fill="#8fb3a4"/>
+  <path d="M716 46V92" stroke="#6d5c4d" stroke-width="2"/>
+  <path d="M694 116C694 86 738 86 738 116Z" fill="#f2c14e"/>
+}
+
+view Kitchen() {
+  <rect x="768" y="326" width="120" height="74" fill="#ece4d2"/>
+  <path
+    d="M768 350H888M768 376H888M800 326v74M830 326v74M860 326v74"
+    stroke="#d8cdb6"
+    stroke-width="2"
+  />
+  <path d="M786 130H872" stroke="#8d6a4a" stroke-width="5" stroke-linecap="round"/>
+  <path d="M794 127v-22h15v22ZM816 127V97h17v30Z" fill="#8fb3a4"/>
+  <path d="M842 127c-6-20 28-20 22 0Z" fill="#dd7a4b"/>
+  <path d="M808 132v22M844 132v18" stroke="#6d5c4d" stroke-width="3"/>
+  <circle cx="808" cy="166" r="13" fill="#b9c2c9"/>
+  <circle cx="844" cy="159" r="10" fill="#d29a6b"/>
+}

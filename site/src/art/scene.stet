@@ -1,0 +1,91 @@
+// The picture of the house and the site, with the dog in the middle of it.
+import ../calendar
+import ../game { Entry, Game }
+import ../machines { Machine }
+import ../noise { Distance, Noise }
+import ../props
+import ../signs { signs_of }
+import ../words
+import ./backdrop { Fence, Garden, House, SiteGround }
+import ./dog_art { DogArt }
+import ./machine_art { MachineArt }
+import ./prop_art { PropArt }
+import ./ripples { Halo, Ripples }
+
+const dog_x = 436
+
+// Where a noise stands for each distance: by his bed, across the room, in the kitchen or outside.
+fn spot_x(distance: Distance) -> Int { [632, 716, 828, 946][distance] }
+
+fn machine_x(machine: Machine) -> Int { 250 - 75 * machine.noise.distance }
+
+fn origin_of(entry: Entry) -> (Int, Int) {
+  match entry.source {
+    :practice => (spot_x(entry.noise.distance), 290)
+    :accident(_) => (spot_x(entry.noise.distance), 170)
+    :machine(machine) => (machine_x(machine) - 30, 230)
+  }
+}
+
+// The plan is the noise that's set up to be made next.
+pub view Scene(game: Game, plan: Noise) {
+  machine = Machine.all.last_where(it => it.day <= game.day)
+
+  <svg
+    class="scene turns-{game.turns_left}"
+    viewBox="0 0 1000 400"
+    role="img"
+    aria-label="{game.dog.rescue.title} in his bed, next door to the building site"
+  >
+    <rect class="sky" width="1000" height="400"/>
+    <circle class="sun" r="22"/>
+    <SiteGround floors={calendar.week_of(game.day) - 1}/>
+    if machine is some(working) {
+      <g
+        class="machine"
+        data-machine={working.name}
+        transform="translate({machine_x(working)} 308)"
+      >
+        <MachineArt machine={working}/>
+      </g>
+    }
+    <Fence/>
+    <Garden/>
+    <House/>
+    if not game.is_over() { <Stool plan={plan}/> }
+    <g transform="translate({dog_x} 372) scale(0.98)">
+      <DogArt rescue={game.dog.rescue} signs={signs_of(game.dog)}/>
+    </g>
+    if game.fresh_entry() is some(entry) { <Burst key={game.diary.size} entry={entry}/> }
+  </svg>
+}
+
+view Stool(plan: Noise) {
+  <g class="stool" style.transform="translate({spot_x(plan.distance)}px, 290px)">
+    <ellipse cy="72" rx="32" ry="5" fill="#3a2a1a" opacity="0.14"/>
+    <Halo noise={plan} radius={46.0}/>
+    <path
+      d="M-18 30-24 70M18 30 24 70M-21 52H21"
+      stroke="#8d6a4a"
+      stroke-width="5"
+      stroke-linecap="round"
+    />
+    <rect x="-30" y="25" width="60" height="8" rx="4" fill="#a9805a"/>
+    <PropArt prop={props.prop_for(plan.depth)}/>
+  </g>
+}
+
+view Burst(entry: Entry) {
+  (x, y) = origin_of(entry)
+
+  <g class="burst" transform="translate({x} {y})">
+    <Ripples noise={entry.noise} reach={F64((x - dog_x).abs() + 140)}/>
+    if entry.source is :accident(_) { <Halo noise={entry.noise} radius={34.0}/> }
+    <text
+      class.passing={entry.source == :practice}
+      y={if entry.source is :accident(_) { 7 } else { -76 }}
+    >
+      {words.sound_of(entry.noise)}
+    </text>
+  </g>
+}
