@@ -1,11 +1,96 @@
-import test_tabs { css, open_tab }
+import test_tabs { css, open_tab, wait }
+import ./helpers { choose, open_game, press, signs, storage_key, text_of }
+import ./noise { Noise }
 
 with test_tabs
 
-test "a dog who's taken home is still there after a reload" {
+test "a first gentle noise goes well, and is still there after a reload" {
   tab = open_tab("/")
   expect tab.texts(css("li h2")) == ["Biscuit", "Pepper", "Moss"]
   tab.click("Take Pepper home")
+  expect text_of(tab, ".today") == "Monday, March 1" and text_of(tab, ".turns") == "4 turns left"
+  choose(tab, "Oak drawer", "Inched", "Far off")
+  press(tab, "Make the noise")
   tab.reload()
-  expect tab.texts(css("h1")) == ["Pepper is home"]
+  expect text_of(tab, ".story") == "Oak drawer, inched, far off. Pepper looks up, interested."
+  expect signs(tab) == ["Pricked up", "Wagging", "Gobbles his treat"]
+  expect tab.count(css(".scene .dog.coat-pepper.ears-pricked.tail-wagging")) == 1
+  expect text_of(tab, ".turns") == "3 turns left"
+}
+
+test "he warns first, and only pushing on is too much" {
+  tab = open_game(:biscuit, 1)
+  choose(tab, "Stockpot lid", "Dropped", "Beside him")
+  press(tab, "Make the noise")
+  expect text_of(tab, ".story").ends_with("That's a warning.")
+  expect signs(tab) == ["Pinned flat", "Tucked under", "Sniffs, leaves it"]
+  expect tab.count(css(".scene .dog.pose-warning.ears-flat.tail-tucked")) == 1
+  expect text_of(tab, ".advice").starts_with("His ears say that the noise is too big a step.")
+  expect text_of(tab, ".moves .primary") == "Let him settle"
+  press(tab, "Push on anyway")
+  expect text_of(tab, ".story").ends_with("That was too much.")
+  expect signs(tab) == ["Pinned flat", "Tucked, trembling", "Won't look at it"]
+}
+
+test "settling lifts the warning, but the stress that's left spoils an easy noise" {
+  slam = Noise(3, 5, 0)
+  tab = open_game(:biscuit, 1, [:settle, :practice(slam), :practice(slam), :next_day])
+  expect signs(tab) == ["Soft and loose", "Lying easy", "Sniffs, leaves it"]
+  expect text_of(tab, ".advice").starts_with("He's off his food")
+  choose(tab, "Teapot lid", "Set down", "Far off")
+  press(tab, "Make the noise")
+  expect signs(tab) == ["Pricked up", "Tucked under", "Won't look at it"]
+  expect text_of(tab, ".advice").contains("less the noise than the stress")
+  press(tab, "Let him settle")
+  expect text_of(tab, ".story") == "Biscuit has a quiet while with something to chew."
+  expect tab.is_visible("Make the noise") and not tab.is_visible("Push on anyway")
+}
+
+test "a double click can't push past a warning, or skip a day" {
+  tab = open_game(:biscuit, 1)
+  choose(tab, "Oak drawer", "Slammed", "Beside him")
+  tab.double_click("Make the noise")
+  wait(1s)
+  tab.press("enter")
+  wait(2s)
+  expect text_of(tab, ".turns") == "3 turns left" and signs(tab)[1] == "Tucked under"
+  tab.double_click("End the day")
+  expect text_of(tab, ".today") == "Wednesday, March 3"
+}
+
+test "after four turns, the day can only be ended" {
+  tab = open_game(:moss, 1)
+  for _ in 0..4 { press(tab, "Let him settle") }
+  expect tab.is_disabled("Make the noise") and tab.is_disabled("Let him settle")
+  expect text_of(tab, ".moves .primary") == "End the day"
+  press(tab, "End the day")
+  expect text_of(tab, ".turns") == "4 turns left"
+}
+
+test "a recording can't be made to bang" {
+  tab = open_game(:moss, 1)
+  choose(tab, "Oak drawer", "Slammed", "A room away")
+  tab.click("Thunder tape")
+  expect tab.is_checked("Cut in") and tab.is_checked("A room away")
+  expect tab.count(css(".planner input:disabled")) == 2
+  press(tab, "Make the noise")
+  expect text_of(tab, ".story").starts_with("Thunder tape, cut in, a room away.")
+}
+
+test "two tabs play one game, and neither can push past a warning that it hasn't shown" {
+  first = open_game(:biscuit, 1)
+  second = open_tab("/")
+  for tab in [first, second] { choose(tab, "Oak drawer", "Slammed", "Beside him") }
+  press(first, "Make the noise")
+  expect second.is_visible("Push on anyway") and not second.is_visible("Make the noise")
+  press(second, "Let him settle")
+  expect text_of(first, ".turns") == "2 turns left"
+}
+
+test "a saved game that can't be read leads back to the shelter" {
+  tab = open_tab("/")
+  tab.store(:local, storage_key, `{"adoption": {"rescue": "wolf"}}`)
+  tab.reload()
+  tab.click("Take Moss home")
+  expect text_of(tab, ".today") == "Monday, March 1"
 }

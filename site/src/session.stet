@@ -3,7 +3,13 @@
 import json { Json }
 import storage
 import ./game { Game, Move, replay }
+import ./noise { Noise }
+import ./props
 import ./rescue { Rescue }
+
+const usual_pause = 450ms
+const pause_after_warning = 1400ms
+const first_plan = Noise(2, 0, 3)
 
 data Adoption { rescue: Rescue, seed: u32, moves: List<Move> = [] }
 Adoption is Json
@@ -15,6 +21,32 @@ live saved = storage.slot("dog-next-to-construction", Saved {})
 
 pub live current: Game? = @saved.value.adoption.map(it => replay(it.rescue, it.seed, it.moves))
 
+// The noise that's set up to be made next.
+pub var plan = first_plan
+
 pub fn adopt(rescue: Rescue) {
+  @plan = first_plan
   @saved.set(Saved { adoption: Adoption { rescue, seed: u32(Random.below(1_000_000_000)) } })
+}
+
+// Sets up the next noise, or the nearest to it that the house can make.
+pub fn arrange(noise: Noise) { @plan = props.nearest_practice(noise) }
+
+// Each move is followed by a pause in which others are ignored. Otherwise a double click could
+// push past a warning that the player never had the time to see.
+pub action play(move: Move) {
+  skip if running
+
+  seen = @saved.value.adoption else return
+  if @current?.allows(move) != true { return }
+
+  // Another tab may have moved on, to a warning that this one hasn't shown yet.
+  was_made = @saved.change((edit it) => {
+    if it.adoption != seen { return false }
+    it.adoption = Adoption { ..seen, moves: seen.moves + [move] }
+    true
+  })
+
+  if not was_made { return }
+  await sleep(if @current?.dog.is_warning() == true { pause_after_warning } else { usual_pause })
 }

@@ -1,0 +1,30 @@
+// Steps that the page tests share.
+import json
+import test_tabs { BrowserTab, css, open_blank_tab, wait }
+import ./game { Move }
+import ./rescue { Rescue }
+
+pub const storage_key = "dog-next-to-construction"
+
+// Opens the page on a saved game, so that the test knows which accidents will happen.
+pub fn open_game(rescue: Rescue, seed: u32, moves: List<Move> = []) -> BrowserTab {
+  tab = open_blank_tab()
+  adoption = json.fill(`{"rescue": ?, "seed": ?, "moves": ?}`, rescue, seed, moves)
+  tab.store(:local, storage_key, "\{\"adoption\": {adoption}}")
+  tab.visit("/")
+  tab
+}
+
+// Presses a button, and watches him until the page takes moves again.
+pub fn press(tab: BrowserTab, button: Str) {
+  tab.click(button)
+  wait(2s)
+}
+
+pub fn choose(tab: BrowserTab, what: Str, how: Str, place: Str) {
+  for choice in [what, how, place] { tab.click(choice) }
+}
+
+pub fn signs(tab: BrowserTab) -> List<Text> { tab.texts(css(".signs strong")) }
+
+pub fn text_of(tab: BrowserTab, selector: Str) -> Text { tab.texts(css(selector)).join(" | ") }

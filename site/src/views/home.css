@@ -1,0 +1,24 @@
+.home { max-width: 86rem; margin: auto; padding: 0 1rem 2rem; }
+header { display: flex; flex-wrap: wrap; align-items: center; gap: 0 1rem; min-height: 3.4rem; }
+h1 { font-size: 1.35rem; }
+.today { flex: 1; color: var(--soft-ink); font-weight: 600; white-space: nowrap; }
+
+main { display: grid; grid-template-columns: minmax(0, 1fr) 27rem; gap: 1rem; }
+.room { display: flex; flex-direction: column; overflow: clip; }
+.plan { margin-top: auto; padding: 0.7rem 1rem 0; }
+.act { margin-bottom: auto; padding: 0.7rem 1rem; }
+
+@media (max-width: 1000px) {
+  main { grid-template-columns: minmax(0, 1fr); }
+
+  /* The buttons stay within reach while he's in sight. */
+  .act { position: sticky; bottom: 0; background: var(--paper); }
+}
+
+@media (max-width: 600px) {
+  .home { padding-inline: 0.4rem; }
+  header { padding: 0.5rem 0.3rem 0.2rem; }
+  h1 { flex-basis: 100%; font-size: 1.15rem; }
+  .plan, .act { padding-inline: 0.5rem; }
+  .act { padding-block: 0.4rem; }
+}

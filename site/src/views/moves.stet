@@ -1,0 +1,56 @@
+// The three things that the player can do with a turn.
+import icons { Icon }
+import ../game { Game, Move, turns_a_day }
+import ../session
+
+pub view Moves(game: Game) {
+  is_warning = game.dog.is_warning()
+  has_turns = game.turns_left > 0
+
+  <div class="moves">
+    <MoveButton
+      game={game}
+      move={:practice(session.plan)}
+      is_advised={has_turns and not is_warning}
+      is_risky={has_turns and is_warning}
+    >
+      if has_turns and is_warning {
+        <Icon name={icons.triangle_alert}/>
+        "Push on anyway"
+      } else {
+        <Icon name={icons.radio}/>
+        "Make the noise"
+      }
+    </MoveButton>
+    <MoveButton game={game} move={:settle} is_advised={has_turns and is_warning}>
+      <Icon name={icons.bone}/>
+      "Let him settle"
+    </MoveButton>
+    <p class="turns">
+      for turn in 0..turns_a_day { <i class.spent={turn >= game.turns_left}></i> }
+      <span>"{game.turns_left.with_noun("turn", "turns")} left"</span>
+    </p>
+    <MoveButton game={game} move={:next_day} is_advised={not has_turns}>
+      <Icon name={icons.moon}/>
+      "End the day"
+    </MoveButton>
+  </div>
+}
+
+// A button that's really disabled would lose the keyboard's focus after every move.
+view MoveButton(
+  game: Game,
+  move: Move,
+  is_advised: Bool,
+  is_risky: Bool = false,
+  children: view(),
+) {
+  <button
+    class.primary={is_advised}
+    class.risky={is_risky}
+    aria-disabled={session.play.running or not game.allows(move)}
+    on.click={session.play(move)}
+  >
+    children()
+  </button>
+}

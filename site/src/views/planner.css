@@ -1,0 +1,38 @@
+.planner { display: grid; gap: 0.4rem; }
+.line { display: grid; grid-template-columns: 6.8rem 1fr; align-items: center; }
+.line p { display: grid; line-height: 1.15; }
+small { color: var(--soft-ink); font-size: 0.75rem; }
+.choices { display: grid; grid-auto-flow: column; grid-auto-columns: minmax(0, 1fr); gap: 0.35rem; }
+
+label {
+  position: relative;
+  display: flex;
+  align-items: center;
+  gap: 0.3rem;
+  margin: 0;
+  padding: 0.3rem;
+  border: 1px solid var(--rule);
+  border-radius: 8px;
+  font-size: 0.85rem;
+  font-weight: 500;
+  line-height: 1.1;
+}
+
+/* The radio button covers its tile unseen, so the tile keeps the browser's keys and clicks. */
+input { position: absolute; inset: 0; width: 100%; height: 100%; margin: 0; opacity: 0; cursor: pointer; }
+input:disabled { opacity: 0; cursor: not-allowed; }
+label:hover { background: var(--desk); }
+label:has(:checked) { border-color: var(--primary); background: #e3efe9; box-shadow: inset 0 0 0 1px var(--primary); }
+label:has(:focus-visible) { outline: 2px solid var(--ink); outline-offset: 1px; }
+label:has(:disabled) { border-style: dashed; background: none; opacity: 0.45; }
+.prop { flex: none; width: 2.15rem; }
+
+@media (max-width: 760px), (1000px < width < 1200px) {
+  label { flex-direction: column; gap: 0.1rem; padding: 0.25rem 0.1rem; font-size: 0.75rem; text-align: center; }
+}
+
+@media (max-width: 600px) {
+  .line { grid-template-columns: 1fr; gap: 0.15rem; }
+  .line p { display: flex; align-items: baseline; gap: 0.4rem; }
+  .choices { gap: 0.2rem; }
+}

@@ -1,0 +1,34 @@
+.reading { display: grid; gap: 0.1rem; padding: 0.6rem 1rem 0.7rem; border-bottom: 1px solid var(--rule); transition: background 0.3s; }
+.troubled { background: #fdebd9; }
+.story { font: 600 1.08rem/1.3 var(--font-heading); }
+.advice { color: var(--soft-ink); font-size: 0.92rem; }
+
+.signs { display: grid; grid-template-columns: repeat(3, 1fr); gap: 0.5rem; margin: 0.4rem 0 0; padding: 0; }
+li { display: flex; align-items: center; gap: 0.6rem; }
+li p { display: grid; line-height: 1.25; }
+small { color: var(--soft-ink); }
+.lens { flex: none; width: 3.6rem; height: 3.6rem; overflow: hidden; border: 2px solid var(--rule); border-radius: 50%; background: #d5e2d6; }
+.lens svg { width: 100%; height: 100%; overflow: visible; }
+.bad .lens { border-color: var(--warning); }
+.bad strong { color: var(--warning); }
+
+/* The close-up follows his head as he lowers it. */
+.head { scale: 1.25; transition: translate 0.45s; }
+.head.pose-warning { translate: 5% -14%; }
+.head:is(.pose-asleep, .pose-panic) { translate: 0 -30%; }
+.head.pose-waiting { translate: 0 2%; }
+.head:is(.pose-curious, .pose-watchful) { translate: 0 16%; }
+
+/* Room is kept for the longest words, so that the buttons below don't move under a finger. */
+@media (max-width: 760px), (1000px < width < 1200px) {
+  .story { min-height: 2.6em; font-size: 1rem; }
+}
+
+@media (max-width: 600px) {
+  .reading { padding-inline: 0.7rem; }
+  .advice { min-height: 2.6em; font-size: 0.85rem; line-height: 1.3; }
+  .signs { gap: 0.2rem; }
+  li { gap: 0.3rem; min-height: 3rem; font-size: 0.78rem; }
+  .lens { width: 2.7rem; height: 2.7rem; }
+  .meaning { display: none; }
+}
