@@ -12,6 +12,7 @@
   --rule: #e2d5bb;
   --ink: #33261f;
   --soft-ink: #6d5c4d;
+  --site: #f6c64f;
 
   /* Each reaction has one color, wherever it's shown. */
   --asleep: #35609f;

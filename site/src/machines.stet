@@ -14,3 +14,6 @@ pub table Machine | title: Str    | day: Day | noise: Noise {
 pub fn arriving_on(day: Day) -> Machine? { Machine.all.first_where(machine => machine.day == day) }
 
 pub fn next_after(day: Day) -> Machine? { Machine.all.first_where(machine => machine.day > day) }
+
+// Its place on the notice, counted from 1.
+pub fn Machine.number(self) -> Int { Int(self) + 1 }

@@ -5,6 +5,7 @@ h1 { font-size: 1.35rem; }
 
 main { display: grid; grid-template-columns: minmax(0, 1fr) 27rem; gap: 1rem; }
 .room { display: flex; flex-direction: column; overflow: clip; }
+.papers { display: grid; align-content: space-between; gap: 0.7rem; }
 .plan { margin-top: auto; padding: 0.7rem 1rem 0; }
 .act { margin-bottom: auto; padding: 0.7rem 1rem; }
 

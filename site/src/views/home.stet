@@ -4,6 +4,8 @@ import ../calendar
 import ../game { Game }
 import ../session
 import ./moves { Moves }
+import ./notice { Notice }
+import ./sleep_map { SleepMap }
 import ./planner { Planner }
 import ./reading { Reading }
 
@@ -20,6 +22,10 @@ pub view Home(game: Game) {
         <div class="plan"><Planner plan={session.plan} on.arrange={session.arrange(value)}/></div>
         <div class="act"><Moves game={game}/></div>
       </section>
+      <div class="papers">
+        <Notice game={game}/>
+        <SleepMap game={game} plan={session.plan} on.arrange={session.arrange(value)}/>
+      </div>
     </main>
   </div>
 }

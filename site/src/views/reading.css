@@ -17,7 +17,7 @@ small { color: var(--soft-ink); }
 .head.pose-warning { translate: 5% -14%; }
 .head:is(.pose-asleep, .pose-panic) { translate: 0 -30%; }
 .head.pose-waiting { translate: 0 2%; }
-.head:is(.pose-curious, .pose-watchful) { translate: 0 16%; }
+.head:is(.pose-curious, .pose-watchful) { scale: 1.1; translate: 0 12%; }
 
 /* Room is kept for the longest words, so that the buttons below don't move under a finger. */
 @media (max-width: 760px), (1000px < width < 1200px) {

@@ -1,0 +1,62 @@
+import test_tabs { BrowserTab, css }
+import ../helpers { choose, open_game, press, text_of }
+
+with test_tabs
+
+// The marks on one ripple's rings, from far off to beside him.
+fn rings(tab: BrowserTab, place: Str) -> List<Text> {
+  List.filled_by(4, i => {
+    ring = "[data-noise='{place}'] > circle:nth-of-type({i + 1})"
+    Mark.all
+      .filter(mark => tab.count(css("{ring}.mark-{mark.name}")) == 1)
+      .map(mark => mark.name)
+      .join("")
+  })
+}
+
+test "the map starts blank, and fills in around what he hears" {
+  tab = open_game(:biscuit, 1)
+  expect text_of(tab, ".tally") == "0 of 144" and tab.count(css(".ring.mark-unknown")) == 144
+  choose(tab, "Teapot lid", "Swirled", "Far off")
+  expect text_of(tab, ".forecast") == "Teapot lid, swirled, far off: You don't know yet."
+  press(tab, "Make the noise")
+
+  // His unease falls from 25 to 9 there, and by 12 from 15, 35, 29 and 36 at the four neighbors.
+  expect rings(tab, "0-1") == ["sleeps", "copes", "unknown", "unknown"]
+  expect rings(tab, "0-0") == ["sleeps", "unknown", "unknown", "unknown"]
+  expect rings(tab, "0-2") == ["copes", "unknown", "unknown", "unknown"]
+  expect rings(tab, "1-1") == ["sleeps", "unknown", "unknown", "unknown"]
+  expect text_of(tab, ".tally") == "3 of 144" and tab.count(css(".ring.mark-unknown")) == 139
+  expect text_of(tab, ".forecast").ends_with("Rested, he'd sleep through it.")
+}
+
+test "comfort and fear wash over the same ripples, and a warning over none" {
+  noise = Noise(0, 0, 0)
+  calm = open_game(:moss, 1, [:practice(noise)])
+  expect calm.count(css(".wash.comfort")) == 10 and calm.count(css(".wash.fear")) == 0
+  slam = Noise(3, 5, 0)
+  warned = open_game(:moss, 1, [:practice(slam)])
+  expect warned.count(css(".wash")) == 0
+    and rings(warned, "3-5") == ["unknown", "unknown", "upset", "upset"]
+  afraid = open_game(:moss, 1, [:practice(slam), :practice(slam), :practice(noise)])
+  expect afraid.count(css(".wash.fear")) == 10 and afraid.count(css(".wash.comfort")) == 0
+}
+
+test "a ripple on the map sets up its noise, at the distance already chosen" {
+  tab = open_game(:moss, 1)
+  tab.click("Close by")
+  tab.click(css("[data-noise='1-4']"))
+  expect tab.is_checked("Stockpot lid") and tab.is_checked("Clashed") and tab.is_checked("Close by")
+  expect tab.count(css(".planned")) == 1 and tab.count(css("[data-noise='1-4'] .planned")) == 1
+  tab.click(css("[data-noise='5-5']"))
+  expect text_of(tab, ".forecast").starts_with("Thunder tape, cut in, close by")
+}
+
+test "each machine is pinned to its own depth, suddenness and ring" {
+  tab = open_game(:moss, 1)
+  for number, place in ["4-1", "0-3", "4-3", "1-5", "3-5", "5-5"] {
+    pin = css(".pin", text: "{number + 1}")
+    expect tab.attribute(pin, "transform")
+      == tab.attribute(css("[data-noise='{place}']"), "transform")
+  }
+}
