@@ -13,6 +13,13 @@ test "one noise charts itself and its neighbors, as he'd take them now" {
   expect count_marked(game, :sleeps) == 2 and count_marked(game, :unknown) == 140
 }
 
+test "a noise beside him charts every distance, but a far one says little about close ones" {
+  near = replay(:biscuit, 1, [:practice(Noise(2, 2, 0))])
+  expect count_marked(near, :unknown) == 144 - 5 * 4
+  far = replay(:biscuit, 1, [:practice(Noise(2, 2, 3))])
+  expect count_marked(far, :unknown) == 144 - 5 - 1
+}
+
 test "a fright takes back ground that he had won" {
   // His unease about the murmur goes from 25 down to 19, and the panic adds 5 to that.
   murmur = Noise(0, 1, 3)

@@ -37,7 +37,7 @@ test "comfort and fear wash over the same ripples, and a warning over none" {
   slam = Noise(3, 5, 0)
   warned = open_game(:moss, 1, [:practice(slam)])
   expect warned.count(css(".wash")) == 0
-    and rings(warned, "3-5") == ["unknown", "unknown", "upset", "upset"]
+    and rings(warned, "3-5") == ["upset", "upset", "upset", "upset"]
   afraid = open_game(:moss, 1, [:practice(slam), :practice(slam), :practice(noise)])
   expect afraid.count(css(".wash.fear")) == 10 and afraid.count(css(".wash.comfort")) == 0
 }
