@@ -15,7 +15,7 @@ test "a first gentle noise goes well, and is still there after a reload" {
   expect text_of(tab, ".story") == "Oak drawer, inched, far off. Pepper looks up, interested."
   expect signs(tab) == ["Pricked up", "Wagging", "Gobbles his treat"]
   expect tab.count(css(".scene .dog.coat-pepper.ears-pricked.tail-wagging")) == 1
-  expect text_of(tab, ".turns") == "3 turns left"
+  expect text_of(tab, ".turns") == "3 turns left" and tab.is_checked("Oak drawer")
 }
 
 test "he warns first, and only pushing on is too much" {

@@ -118,3 +118,7 @@ pub fn Game.fresh_entry(self) -> Entry? {
 pub fn Game.reaction_to(self, machine: Machine) -> Reaction? {
   @diary.first_where(entry => entry.source == :machine(machine))?.reaction
 }
+
+pub fn Game.last_practice(self) -> Noise? {
+  @diary.last_where(entry => entry.source == :practice)?.noise
+}

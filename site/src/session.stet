@@ -21,16 +21,18 @@ live saved = storage.slot("dog-next-to-construction", Saved {})
 
 pub live current: Game? = @saved.value.adoption.map(it => replay(it.rescue, it.seed, it.moves))
 
-// The noise that's set up to be made next.
-pub var plan = first_plan
+var arranged: Noise? = none
+
+// The noise that's set up to be made next. After a reload, that's the one that was made last.
+pub live plan = @arranged else @current?.last_practice() else first_plan
 
 pub fn adopt(rescue: Rescue) {
-  @plan = first_plan
+  @arranged = none
   @saved.set(Saved { adoption: Adoption { rescue, seed: u32(Random.below(1_000_000_000)) } })
 }
 
 // Sets up the next noise, or the nearest to it that the house can make.
-pub fn arrange(noise: Noise) { @plan = props.nearest_practice(noise) }
+pub fn arrange(noise: Noise) { @arranged = props.nearest_practice(noise) }
 
 // Each move is followed by a pause in which others are ignored. Otherwise a double click could
 // push past a warning that the player never had the time to see.
