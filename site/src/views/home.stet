@@ -3,6 +3,7 @@ import ../art/scene { Scene }
 import ../calendar
 import ../game { Game }
 import ../session
+import ./diary { Diary }
 import ./moves { Moves }
 import ./notice { Notice }
 import ./sleep_map { SleepMap }
@@ -26,6 +27,7 @@ pub view Home(game: Game) {
         <Notice game={game}/>
         <SleepMap game={game} plan={session.plan} on.arrange={session.arrange(value)}/>
       </div>
+      <Diary game={game}/>
     </main>
   </div>
 }

@@ -1,0 +1,46 @@
+import test_tabs { css }
+import ../game
+import ../helpers { choose, open_game, press, text_of }
+import ../owners
+
+with test_tabs
+
+test "the diary lists practice, accidents and machines in the order that they came" {
+  tab = open_game(:pepper, 2)
+  expect text_of(tab, ".diary .blank") == "Nothing yet today."
+    and text_of(tab, ".total") == "0 noises so far"
+  choose(tab, "Teapot lid", "Slid", "Far off")
+  for button in ["Make the noise", "Let him settle", "End the day"] { press(tab, button) }
+  choose(tab, "Oak drawer", "Slammed", "Close by")
+  for button in ["Make the noise", "Push on anyway", "End the day", "End the day"] {
+    press(tab, button)
+  }
+
+  expect tab.texts(css(".diary :is(h3, h4, .what, .blank)")) == [
+    "Week 1",
+    "Monday, March 1",
+    "Teapot lid, slid, far off",
+    "Wednesday, March 3",
+    "The kettle whistles",
+    "Oak drawer, slammed, close by",
+    "Oak drawer, slammed, close by",
+    "Saturday, March 6",
+    "A quiet day.",
+    "Week 2",
+    "Monday, March 8",
+    "The generator starts up",
+  ]
+  expect text_of(tab, ".diary .verdict") == "Slept | Curious | Warning | Too much | Watchful"
+  expect text_of(tab, ".diary .count") == "1 | 2 | 3 | 4 | 5"
+  expect tab.texts(css(".diary small"))
+    == ["By accident: shrill, soft, a room away", "From the site: deep, soft, a room away"]
+}
+
+test "a whole game's diary leaves nothing out" {
+  moves = owners.moves_of(:careful, :moss, 7)
+  played = game.replay(:moss, 7, moves)
+  tab = open_game(:moss, 7, moves)
+  expect tab.texts(css(".diary .what")) == played.diary.map(entry => words.happening(entry))
+  expect tab.count(css(".diary li:not(.unplanned)")) == moves.count(move => move is :practice(_))
+  expect tab.texts(css(".diary .count")) == List.filled_by(played.diary.size, i => "{i + 1}")
+}
