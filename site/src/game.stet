@@ -109,6 +109,17 @@ pub fn replay(rescue: Rescue, seed: u32, moves: [Move]) -> Game {
   game
 }
 
+// Replays the moves up to the end of a day.
+pub fn replay_through(rescue: Rescue, seed: u32, moves: [Move], day: Day) -> Game {
+  var game = Game(rescue, seed)
+  for move in moves {
+    if move == :next_day and game.day == day { break }
+    game.play(move)
+  }
+
+  game
+}
+
 // The entry that he's still reacting to, if he hasn't settled or slept since.
 pub fn Game.fresh_entry(self) -> Entry? {
   if @dog.showing is none { none } else { @diary.last() }

@@ -2,6 +2,7 @@
 // rules, so no saved text can put the game in a state that the rules wouldn't reach.
 import json { Json }
 import storage
+import ./calendar { Day }
 import ./game { Game, Move, replay }
 import ./noise { Noise }
 import ./props
@@ -51,4 +52,12 @@ pub action play(move: Move) {
 
   if not was_made { return }
   await sleep(if @current?.dog.is_warning() == true { pause_after_warning } else { usual_pause })
+}
+
+pub fn start_over() { @saved.set(Saved {}) }
+
+// The game as it stood at the end of a day.
+pub fn look_back(day: Day) -> Game? {
+  adoption = try @saved.value.adoption
+  game.replay_through(adoption.rescue, adoption.seed, adoption.moves, day)
 }

@@ -1,4 +1,4 @@
-.hammer { animation: pound 1.4s infinite; }
+.hammer { animation: pound 1s infinite; }
 
 @keyframes pound {
   0%, 100% { transform: translateY(36px); }

@@ -1,7 +1,7 @@
 path { fill: none; stroke-linejoin: round; }
 
 .ripples { pointer-events: none; }
-.ripples path { opacity: 0; vector-effect: non-scaling-stroke; animation: spread ease-out; }
+.ripples path { opacity: 0; vector-effect: non-scaling-stroke; animation: spread ease-out var(--repeats, 1); }
 .glyph { flex: none; width: 1.75rem; height: 1.75rem; }
 
 @keyframes spread {

@@ -11,6 +11,8 @@
 
 .stool { transition: transform 0.4s ease-in-out; }
 
+.pounding { --repeats: infinite; }
+
 .burst text {
   font: italic 700 24px var(--font-heading);
   text-anchor: middle;

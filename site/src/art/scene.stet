@@ -78,7 +78,11 @@ view Stool(plan: Noise) {
 view Burst(entry: Entry) {
   (x, y) = origin_of(entry)
 
-  <g class="burst" transform="translate({x} {y})">
+  <g
+    class="burst"
+    class.pounding={entry.source == :machine(:pile_driver)}
+    transform="translate({x} {y})"
+  >
     <Ripples noise={entry.noise} reach={F64((x - dog_x).abs() + 140)}/>
     if entry.source is :accident(_) { <Halo noise={entry.noise} radius={34.0}/> }
     <text

@@ -5,6 +5,7 @@ h2 { font-size: 1.35rem; }
 
 .weeks { display: grid; grid-template-columns: repeat(auto-fill, minmax(min(23rem, 100%), 1fr)); gap: 1rem; }
 article { padding: 0.8rem 1rem; }
+article:nth-child(7) { grid-column: 1 / -1; }
 h3 { font-size: 1.15rem; }
 h4 { margin: 0.6rem 0 0; padding-bottom: 0.15rem; border-bottom: 1px solid #d9a79a; font: italic 600 0.95rem var(--font-heading); }
 .blank { padding: 0.3rem 0; font-size: 0.85rem; }

@@ -9,7 +9,7 @@ pub view Diary(game: Game) {
   <section class="diary" aria-label="The diary">
     <header>
       <h2>"{game.dog.rescue.title}'s diary"</h2>
-      <p class="total">"{game.diary.size.with_noun("noise", "noises")} so far"</p>
+      <p class="total">"{game.diary.size.with_noun("noise", "noises")}"</p>
     </header>
     <div class="weeks">
       for week in 1..=calendar.week_of(game.day) {

@@ -8,7 +8,7 @@ with test_tabs
 test "the diary lists practice, accidents and machines in the order that they came" {
   tab = open_game(:pepper, 2)
   expect text_of(tab, ".diary .blank") == "Nothing yet today."
-    and text_of(tab, ".total") == "0 noises so far"
+    and text_of(tab, ".total") == "0 noises"
   choose(tab, "Teapot lid", "Slid", "Far off")
   for button in ["Make the noise", "Let him settle", "End the day"] { press(tab, button) }
   choose(tab, "Oak drawer", "Slammed", "Close by")

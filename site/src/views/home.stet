@@ -1,33 +1,68 @@
 // The screen on which the six weeks are played.
+import icons { Icon }
+import widgets/dialog
 import ../art/scene { Scene }
-import ../calendar
+import ../calendar { Day, last_day }
 import ../game { Game }
 import ../session
 import ./diary { Diary }
+import ./ending { Ending }
 import ./moves { Moves }
 import ./notice { Notice }
-import ./sleep_map { SleepMap }
 import ./planner { Planner }
 import ./reading { Reading }
+import ./sleep_map { SleepMap }
 
 pub view Home(game: Game) {
+  var looked_at: Day = last_day
+
+  action leave() {
+    skip if running
+
+    title = "Start again at the shelter?"
+    detail = "{game.dog.rescue.title}'s diary and map will be erased."
+    if await dialog.confirm(
+      title,
+      detail: detail,
+      accept: "Erase and start again",
+      is_destructive: true,
+    ) {
+      session.start_over()
+    }
+  }
+
   <div class="home">
     <header>
       <h1>"The Dog Next to Construction"</h1>
       <p class="today">"{calendar.weekday(game.day)}, {calendar.date(game.day)}"</p>
+      <nav aria-label="Options">
+        <button class="ghost" aria-label="Start again" on.click={leave()}>
+          <Icon name={icons.rotate_ccw}/>
+          <span class="wide-only">"Start again"</span>
+        </button>
+      </nav>
     </header>
     <main>
       <section class="room sheet" aria-label="At home">
-        <div class="picture"><Scene game={game} plan={session.plan}/></div>
+        <Scene game={game} plan={session.plan}/>
         <Reading game={game}/>
-        <div class="plan"><Planner plan={session.plan} on.arrange={session.arrange(value)}/></div>
-        <div class="act"><Moves game={game}/></div>
+        if game.is_over() {
+          <Ending game={game} looked_at={edit @looked_at} on.leave={leave()}/>
+        } else {
+          <div class="plan"><Planner plan={session.plan} on.arrange={session.arrange(value)}/></div>
+          <div class="act"><Moves game={game}/></div>
+        }
       </section>
       <div class="papers">
         <Notice game={game}/>
-        <SleepMap game={game} plan={session.plan} on.arrange={session.arrange(value)}/>
+        if not game.is_over() {
+          <SleepMap game={game} plan={session.plan} on.arrange={session.arrange(value)}/>
+        } else if session.look_back(@looked_at) is some(then) {
+          <SleepMap game={then} plan={none}/>
+        }
       </div>
       <Diary game={game}/>
     </main>
+    <dialog.ConfirmDialog/>
   </div>
 }

@@ -1,0 +1,10 @@
+.ending { display: grid; flex: 1; align-content: space-evenly; gap: 0.5rem; margin: 0; padding: 0.8rem 1rem; }
+h2 { font-size: 1.8rem; outline: none; }
+dl { display: grid; grid-template-columns: repeat(auto-fit, minmax(9rem, 1fr)); gap: 0.5rem; margin: 0; }
+dl div { display: flex; flex-direction: column-reverse; justify-content: start; padding: 0.4rem 0.7rem; border-radius: 8px; background: var(--desk); }
+dt { margin: 0; color: var(--soft-ink); font-size: 0.8rem; font-weight: 400; }
+dd { margin: 0; color: var(--ink); font: 700 1.6rem var(--font-heading); }
+footer { display: flex; flex-wrap: wrap; align-items: center; gap: 0.6rem 2rem; }
+label { flex: 1 1 16rem; gap: 0.1rem; font-weight: 400; }
+input { width: 100%; }
+button { min-height: 2.7rem; }

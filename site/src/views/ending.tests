@@ -1,0 +1,46 @@
+import test_tabs { css }
+import ../game { Move }
+import ../helpers { open_game, press, text_of }
+import ../noise { Noise }
+import ../owners
+
+with test_tabs
+
+test "a dog who was left alone isn't ready, and the figures count only practice" {
+  hum = Move.practice(Noise(0, 0, 3))
+  slam = Move.practice(Noise(3, 5, 0))
+  moves =
+    [hum, hum, hum, slam, :next_day, slam, slam, :settle, slam] + List.filled(16, Move.next_day)
+  tab = open_game(:biscuit, 1, moves)
+  expect text_of(tab, ".today") == "Saturday, April 10"
+  press(tab, "End the day")
+  expect text_of(tab, ".ending h2") == "He wasn't ready" and tab.is_focused(css(".ending h2"))
+  expect tab.texts(css(".ending dd"))[1..] == ["3", "3", "1"]
+  expect tab.count(css(".moves")) == 0 and tab.count(css(".planner")) == 0
+}
+
+test "a careful owner's dog sleeps through it, and the map can be leafed back to the first day" {
+  tab = open_game(:pepper, 3, owners.moves_of(:careful, :pepper, 3))
+  expect text_of(tab, ".ending h2") == "He slept through the pile driver"
+  expect text_of(tab, ".story") == "The pile driver starts up. Pepper sleeps right through it."
+  at_the_end = tab.count(css(".ring.mark-sleeps"))
+  expect tab.texts(css(".ending dd"))[0] == "{at_the_end}"
+
+  tab.type("Leaf back through the map", "0")
+  first_day = game.replay(:pepper, 3, owners.moves_of(:careful, :pepper, 3)[..4])
+  then = chart.count_marked(first_day, :sleeps)
+  expect 0 < then < at_the_end and text_of(tab, ".tally") == "{then} of 144"
+  expect text_of(tab, ".ending label strong") == "March 1"
+}
+
+test "starting again asks first, and then leaves nothing of the last game" {
+  tab = open_game(:pepper, 3, [:practice(Noise(0, 1, 2))])
+  tab.click("Thunder tape")
+  tab.click("Start again")
+  tab.press("escape")
+  expect text_of(tab, ".total") == "1 noise"
+  tab.click("Start again")
+  tab.click("Erase and start again")
+  tab.click("Take Moss home")
+  expect text_of(tab, ".total") == "0 noises" and tab.is_checked("Spoon drawer")
+}
