@@ -47,3 +47,9 @@ pub fn signs_of(dog: Dog) -> Signs {
     reaction: response.reaction,
   }
 }
+
+// How a dog who began the day rested looks after one noise.
+pub fn typical(reaction: Reaction) -> Signs {
+  appetite = appetite_for(max(0, reaction.strain))
+  Signs { ears: ears_for(reaction), tail: tail_for(reaction), appetite, reaction }
+}

@@ -7,6 +7,7 @@ import ../game { Game }
 import ../session
 import ./diary { Diary }
 import ./ending { Ending }
+import ./guide { Guide }
 import ./moves { Moves }
 import ./notice { Notice }
 import ./planner { Planner }
@@ -15,6 +16,7 @@ import ./sleep_map { SleepMap }
 
 pub view Home(game: Game) {
   var looked_at: Day = last_day
+  var is_guide_open = false
 
   action leave() {
     skip if running
@@ -36,6 +38,10 @@ pub view Home(game: Game) {
       <h1>"The Dog Next to Construction"</h1>
       <p class="today">"{calendar.weekday(game.day)}, {calendar.date(game.day)}"</p>
       <nav aria-label="Options">
+        <button class="ghost" aria-label="How to read him" on.click={@is_guide_open = true}>
+          <Icon name={icons.book_open}/>
+          <span class="wide-only">"How to read him"</span>
+        </button>
         <button class="ghost" aria-label="Start again" on.click={leave()}>
           <Icon name={icons.rotate_ccw}/>
           <span class="wide-only">"Start again"</span>
@@ -63,6 +69,9 @@ pub view Home(game: Game) {
       </div>
       <Diary game={game}/>
     </main>
+    if @is_guide_open {
+      <Guide rescue={game.dog.rescue} on.close={@is_guide_open = false}/>
+    }
     <dialog.ConfirmDialog/>
   </div>
 }

@@ -66,7 +66,7 @@ pub view SleepMap(game: Game, plan: Noise?, on.arrange: Noise) {
         <li><i class="mark-{mark.name}"></i>{legend(mark)}</li>
       }
     </ul>
-    <p class="key">"The outer ring is far off, and the middle is beside him."</p>
+    <p class="key">"Outer ring: far off. Middle: beside him. Numbers: the machines."</p>
     if plan is some(noise) {
       <p class="forecast">
         <strong>"{words.practice(noise)}: "</strong>{forecast(chart.mark(game, noise))}

@@ -1,0 +1,51 @@
+// How to play, with a picture of each of his reactions.
+import widgets/dialog
+import ../art/dog_art { DogArt }
+import ../reaction { Reaction }
+import ../rescue { Rescue }
+import ../signs
+import ./verdict { Verdict }
+
+table meaning(reaction: Reaction) -> Str {
+  :asleep   => "Too easy to teach him much."
+  :curious  => "He learns a lot, at little cost."
+  :watchful => "He learns most, but it tires him."
+  :warning  => "He learns nothing. Let him settle."
+  :panic    => "Fear spreads to noises like it."
+}
+
+pub view Guide(rescue: Rescue, on.close) {
+  <dialog.Dialog class="guide" aria-label="How to read him" on.close={on.close()}>
+    <h2 tabindex="-1" autofocus>"How to read him"</h2>
+    <ul class="poses">
+      for reaction in Reaction.all {
+        <li>
+          <svg viewBox="-160 -240 360 255" aria-hidden="true">
+            <DogArt rescue={rescue} signs={signs.typical(reaction)}/>
+          </svg>
+          <Verdict reaction={reaction}/>
+          <p>{meaning(reaction)}</p>
+        </li>
+      }
+    </ul>
+    <div class="notes">
+      <Note title="Three signs">
+        "His ears show what he thinks of the noise. His appetite shows the stress he's carrying, which makes every noise seem worse. His tail shows the two together."
+      </Note>
+      <Note title="He always warns you">
+        "Practice is never too much unless you push on while his tail is tucked. Accidents and machines give no such notice."
+      </Note>
+      <Note title="Like teaches like">
+        "What he learns spreads up to three steps in depth, suddenness and distance, for comfort and fear alike. No speaker can bang like a pile driver, so close in on it from both sides."
+      </Note>
+      <Note title="Four turns a day">
+        "You're home on Mondays, Wednesdays and Saturdays. Turns that you don't use are spent settling, and a night takes away half of the stress that's left."
+      </Note>
+    </div>
+    <footer><button class="primary" on.click={on.close()}>"Back to {rescue.title}"</button></footer>
+  </dialog.Dialog>
+}
+
+view Note(title: Str, children: view()) {
+  <div><h3>{title}</h3><p>children()</p></div>
+}

@@ -1,0 +1,13 @@
+import test_tabs { css }
+import ../helpers { open_game, text_of }
+
+with test_tabs
+
+test "the guide pictures each reaction beside its name, and closes again" {
+  tab = open_game(:moss, 1)
+  tab.click("How to read him")
+  expect text_of(tab, ".poses .verdict") == "Slept | Curious | Watchful | Warning | Too much"
+  expect tab.count(css(".poses li:nth-child(4) .coat-moss.ears-back.tail-tucked")) == 1
+  tab.click("Back to Moss")
+  expect tab.count(css(".poses")) == 0 and text_of(tab, ".turns") == "4 turns left"
+}
