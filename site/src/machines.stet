@@ -3,10 +3,10 @@ import ./calendar { Day }
 import ./noise { Noise }
 
 pub table Machine | title: Str    | day: Day | noise: Noise {
-  generator       | "Generator"   | 3        | Noise(4, 1, 2)
-  saw             | "Stone saw"   | 6        | Noise(0, 3, 1)
-  digger          | "Digger"      | 9        | Noise(4, 3, 1)
-  scaffolding     | "Scaffolding" | 12       | Noise(1, 5, 2)
+  generator       | "Generator"   | 3        | Noise(4, 1, 1)
+  saw             | "Stone saw"   | 6        | Noise(0, 4, 1)
+  digger          | "Digger"      | 9        | Noise(4, 4, 2)
+  scaffolding     | "Scaffolding" | 12       | Noise(1, 5, 1)
   jackhammer      | "Jackhammer"  | 15       | Noise(3, 5, 1)
   pile_driver     | "Pile driver" | 18       | Noise(5, 5, 1)
 }

@@ -17,7 +17,7 @@ const dog_x = 436
 // Where a noise stands for each distance: by his bed, across the room, in the kitchen or outside.
 fn spot_x(distance: Distance) -> Int { [632, 716, 828, 946][distance] }
 
-fn machine_x(machine: Machine) -> Int { 250 - 75 * machine.noise.distance }
+fn machine_x(machine: Machine) -> Int { 220 - 45 * machine.noise.distance }
 
 fn origin_of(entry: Entry) -> (Int, Int) {
   match entry.source {

@@ -30,10 +30,10 @@ test "the diary lists practice, accidents and machines in the order that they ca
     "Monday, March 8",
     "The generator starts up",
   ]
-  expect text_of(tab, ".diary .verdict") == "Slept | Curious | Warning | Too much | Watchful"
+  expect text_of(tab, ".diary .verdict") == "Slept | Curious | Warning | Too much | Warning"
   expect text_of(tab, ".diary .count") == "1 | 2 | 3 | 4 | 5"
   expect tab.texts(css(".diary small"))
-    == ["By accident: shrill, soft, a room away", "From the site: deep, soft, a room away"]
+    == ["By accident: shrill, soft, a room away", "From the site: deep, soft, close by"]
 }
 
 test "a whole game's diary leaves nothing out" {

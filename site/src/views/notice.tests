@@ -17,12 +17,13 @@ test "the notice lists six machines, and counts down to the next" {
 }
 
 test "a machine comes on its date, and the notice then says how he took it" {
-  // The washing machine on Saturday is just like it, and takes his unease from 52 down to 32.
+  // The washing machine on Saturday is a step from it, and takes his unease from 63 to 48.
   tab = open_game(:pepper, 1, [:next_day, :next_day])
   press(tab, "End the day")
   expect text_of(tab, ".today") == "Monday, March 8"
-  expect text_of(tab, ".story") == "The generator starts up. Pepper looks up, interested."
+  expect text_of(tab, ".story")
+    == "The generator starts up. Pepper goes still and listens, then lets it pass."
   expect tab.attribute(css(".scene .machine"), "data-machine") == "generator"
-  expect text_of(tab, ".notice .verdict") == "Curious"
+  expect text_of(tab, ".notice .verdict") == "Watchful"
     and text_of(tab, ".next strong") == "Stone saw"
 }

@@ -54,7 +54,7 @@ test "a ripple on the map sets up its noise, at the distance already chosen" {
 
 test "each machine is pinned to its own depth, suddenness and ring" {
   tab = open_game(:moss, 1)
-  for number, place in ["4-1", "0-3", "4-3", "1-5", "3-5", "5-5"] {
+  for number, place in ["4-1", "0-4", "4-4", "1-5", "3-5", "5-5"] {
     pin = css(".pin", text: "{number + 1}")
     expect tab.attribute(pin, "transform")
       == tab.attribute(css("[data-noise='{place}']"), "transform")
