@@ -1,6 +1,9 @@
 import ./session
+import ./speaker { Speaker, WebSpeaker }
 import ./views/home { Home }
 import ./views/shelter { Shelter }
+
+with Speaker = WebSpeaker {}
 
 view Page() {
   <div class="page light">

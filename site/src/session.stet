@@ -2,6 +2,8 @@
 // rules, so no saved text can put the game in a state that the rules wouldn't reach.
 import json { Json }
 import storage
+import ./speaker { Speaker }
+import ./voice { voice_of }
 import ./calendar { Day }
 import ./game { Game, Move, replay }
 import ./noise { Noise }
@@ -21,6 +23,9 @@ Saved is Json
 live saved = storage.slot("dog-next-to-construction", Saved {})
 
 pub live current: Game? = @saved.value.adoption.map(it => replay(it.rescue, it.seed, it.moves))
+
+// Sound starts off on every visit, since there may be a real dog in the room.
+pub var is_sound_on = false
 
 var arranged: Noise? = none
 
@@ -51,8 +56,14 @@ pub action play(move: Move) {
   })
 
   if not was_made { return }
+  if @is_sound_on and @current?.fresh_entry() is some(entry) {
+    Speaker.sound(voice_of(entry.noise))
+  }
+
   await sleep(if @current?.dog.is_warning() == true { pause_after_warning } else { usual_pause })
 }
+
+pub fn toggle_sound() { @is_sound_on = not @is_sound_on }
 
 pub fn start_over() { @saved.set(Saved {}) }
 

@@ -38,6 +38,15 @@ pub view Home(game: Game) {
       <h1>"The Dog Next to Construction"</h1>
       <p class="today">"{calendar.weekday(game.day)}, {calendar.date(game.day)}"</p>
       <nav aria-label="Options">
+        <button
+          class="ghost"
+          aria-label="Sound"
+          aria-pressed={session.is_sound_on}
+          on.click={session.toggle_sound()}
+        >
+          <Icon name={if session.is_sound_on { icons.volume_2 } else { icons.volume_x }}/>
+          <span class="wide-only">"Sound"</span>
+        </button>
         <button class="ghost" aria-label="How to read him" on.click={@is_guide_open = true}>
           <Icon name={icons.book_open}/>
           <span class="wide-only">"How to read him"</span>

@@ -1,0 +1,55 @@
+import test_tabs
+import ./helpers { choose, open_game, press }
+import ./noise { Noise }
+import ./voice { voice_of }
+
+data SilentSpeaker {}
+
+SilentSpeaker is Speaker {
+  fn sound(self, _voice: Voice) {}
+}
+
+test "a deeper noise is lower, a more sudden one rises faster, and a further one is quieter" (
+  noise: Noise,
+) {
+  voice = voice_of(noise)
+  if noise.depth < 5 {
+    expect voice_of(Noise { ..noise, depth: noise.depth + 1 }).pitch < voice.pitch
+  }
+
+  if noise.suddenness < 5 {
+    expect voice_of(Noise { ..noise, suddenness: noise.suddenness + 1 }).rise < voice.rise
+  }
+
+  if noise.distance < 3 {
+    expect voice_of(Noise { ..noise, distance: noise.distance + 1 }).volume < voice.volume
+  }
+
+  // The overtones together mustn't overload the speaker.
+  expect List.filled_by(overtones.size, i => voice.volume / F64(i + 1)).sum() < 1.0
+}
+
+test "nothing sounds until sound is on, and then just what he hears"
+    with test_tabs, Speaker = SilentSpeaker {} {
+  tab = open_game(:pepper, 2)
+  press(tab, "Make the noise")
+  tab.click("Sound")
+  choose(tab, "Oak drawer", "Slid", "Far off")
+  for button in ["Make the noise", "Let him settle", "End the day", "End the day"] {
+    press(tab, button)
+  }
+
+  tab.click("Sound")
+  press(tab, "Make the noise")
+  kettle = Noise(0, 1, 2)
+  expect Speaker.sound.calls.map(call => call.args.voice)
+    == [voice_of(Noise(3, 1, 3)), voice_of(kettle)]
+}
+
+test "the real speaker plays in a browser" with test_tabs {
+  test_tabs.browser_only()
+  tab = open_game(:pepper, 2)
+  tab.click("Sound")
+  press(tab, "Make the noise")
+  expect tab.is_visible("3 turns left")
+}
