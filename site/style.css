@@ -18,7 +18,7 @@
   --asleep: #35609f;
   --curious: #2c7a55;
   --watchful: #85700f;
-  --warning: #b8520f;
+  --warning-sign: #ad4a0a;
   --panic: #b0262f;
 }
 

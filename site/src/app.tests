@@ -1,4 +1,5 @@
 import test_tabs { css, open_tab, wait }
+import ./game { Move }
 import ./helpers { choose, open_game, press, signs, storage_key, text_of }
 import ./noise { Noise }
 
@@ -93,4 +94,20 @@ test "a saved game that can't be read leads back to the shelter" {
   tab.reload()
   tab.click("Take Moss home")
   expect text_of(tab, ".today") == "Monday, March 1"
+}
+
+test "the page fits a phone, and the buttons hold still when he warns" {
+  tab = open_game(:biscuit, 1)
+  tab.resize(each(360, 820, 1050, 1280), 900)
+  choose(tab, "Stockpot lid", "Dropped", "A room away")
+  before = tab.bounding_box("Let him settle")
+  press(tab, "Make the noise")
+  expect tab.bounding_box("Let him settle") == before
+  expect not tab.overflows_horizontally(css("html"))
+}
+
+test "random clicking and reloading breaks nothing" {
+  set_time_limit(120s)
+  tab = open_game(:moss, 5, List.filled(each(0, 16), Move.next_day))
+  tab.run_random_steps(80)
 }

@@ -34,6 +34,7 @@ pub view Scene(game: Game, plan: Noise) {
   <svg
     class="scene turns-{game.turns_left}"
     viewBox="0 0 1000 400"
+    preserveAspectRatio="xMidYMax slice"
     role="img"
     aria-label="{game.dog.rescue.title} in his bed, next door to the building site"
   >

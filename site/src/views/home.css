@@ -8,13 +8,20 @@ main { display: grid; grid-template-columns: minmax(0, 1fr) 27rem; gap: 1rem; }
 .room { display: flex; flex-direction: column; overflow: clip; }
 .papers { display: grid; align-content: space-between; gap: 0.7rem; }
 .plan { margin-top: auto; padding: 0.7rem 1rem 0; }
-.act { margin-bottom: auto; padding: 0.7rem 1rem; }
+
+/* The buttons stay within reach while he's in sight. */
+.act { position: sticky; bottom: 0; margin-bottom: auto; padding: 0.7rem 1rem; background: var(--paper); }
+
+@media (width > 1000px) and (height < 780px) {
+  .home { max-width: 80rem; }
+  header { min-height: 2.7rem; }
+  .room { align-self: start; }
+}
 
 @media (max-width: 1000px) {
+  nav span { display: none; }
   main { grid-template-columns: minmax(0, 1fr); }
-
-  /* The buttons stay within reach while he's in sight. */
-  .act { position: sticky; bottom: 0; background: var(--paper); }
+  .papers { grid-template-columns: repeat(auto-fit, minmax(min(24rem, 100%), 1fr)); align-items: start; }
 }
 
 @media (max-width: 600px) {

@@ -45,15 +45,15 @@ pub view Home(game: Game) {
           on.click={session.toggle_sound()}
         >
           <Icon name={if session.is_sound_on { icons.volume_2 } else { icons.volume_x }}/>
-          <span class="wide-only">"Sound"</span>
+          <span>"Sound"</span>
         </button>
         <button class="ghost" aria-label="How to read him" on.click={@is_guide_open = true}>
           <Icon name={icons.book_open}/>
-          <span class="wide-only">"How to read him"</span>
+          <span>"How to read him"</span>
         </button>
         <button class="ghost" aria-label="Start again" on.click={leave()}>
           <Icon name={icons.rotate_ccw}/>
-          <span class="wide-only">"Start again"</span>
+          <span>"Start again"</span>
         </button>
       </nav>
     </header>

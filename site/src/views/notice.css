@@ -23,3 +23,8 @@ small { flex-basis: 100%; }
   line-height: 0.9rem;
   text-align: center;
 }
+
+@media (max-width: 460px) {
+  ol { grid-template: none / 1fr; grid-auto-flow: row; }
+  .thumbnail { width: 2.4rem; margin-right: 0.3rem; }
+}

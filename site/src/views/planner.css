@@ -35,4 +35,5 @@ label:has(:disabled) { border-style: dashed; background: none; opacity: 0.45; }
   .line { grid-template-columns: 1fr; gap: 0.15rem; }
   .line p { display: flex; align-items: baseline; gap: 0.4rem; }
   .choices { gap: 0.2rem; }
+  label { font-size: 0.68rem; }
 }

@@ -9,8 +9,8 @@ li p { display: grid; line-height: 1.25; }
 small { color: var(--soft-ink); }
 .lens { flex: none; width: 3.6rem; height: 3.6rem; overflow: hidden; border: 2px solid var(--rule); border-radius: 50%; background: #d5e2d6; }
 .lens svg { width: 100%; height: 100%; overflow: visible; }
-.bad .lens { border-color: var(--warning); }
-.bad strong { color: var(--warning); }
+.bad .lens { border-color: var(--warning-sign); }
+.bad strong { color: var(--warning-sign); }
 
 /* The close-up follows his head as he lowers it. */
 .head { scale: 1.25; transition: translate 0.45s; }
@@ -21,14 +21,15 @@ small { color: var(--soft-ink); }
 
 /* Room is kept for the longest words, so that the buttons below don't move under a finger. */
 @media (max-width: 760px), (1000px < width < 1200px) {
-  .story { min-height: 2.6em; font-size: 1rem; }
+  .reading { grid-template-rows: auto 1fr auto; min-height: 10.6rem; }
+  .story { font-size: 1rem; }
+  .meaning { display: none; }
 }
 
 @media (max-width: 600px) {
-  .reading { padding-inline: 0.7rem; }
-  .advice { min-height: 2.6em; font-size: 0.85rem; line-height: 1.3; }
+  .reading { min-height: 11.2rem; padding-inline: 0.7rem; }
+  .advice { font-size: 0.85rem; line-height: 1.3; }
   .signs { gap: 0.2rem; }
   li { gap: 0.3rem; min-height: 3rem; font-size: 0.78rem; }
   .lens { width: 2.7rem; height: 2.7rem; }
-  .meaning { display: none; }
 }

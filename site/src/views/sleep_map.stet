@@ -66,7 +66,9 @@ pub view SleepMap(game: Game, plan: Noise?, on.arrange: Noise) {
         <li><i class="mark-{mark.name}"></i>{legend(mark)}</li>
       }
     </ul>
-    <p class="key">"Outer ring: far off. Middle: beside him. Numbers: the machines."</p>
+    <p class="key">
+      "The outer ring is far off, and the middle is beside him. Numbers are the machines, and thin rings are noises that you can't make."
+    </p>
     if plan is some(noise) {
       <p class="forecast">
         <strong>"{words.practice(noise)}: "</strong>{forecast(chart.mark(game, noise))}
@@ -107,9 +109,11 @@ view Spread(entry: Entry) {
   }
 }
 
+// Clicking one is a shortcut for the planner's buttons, which the keyboard can reach.
 view Ripple(game: Game, noise: Noise, is_planned: Bool, on.pick) {
   <g
     class="ripple"
+    role="presentation"
     class.beyond={not props.can_be_made(noise)}
     data-noise="{noise.depth}-{noise.suddenness}"
     transform="translate({center_x(noise)} {center_y(noise)})"

@@ -11,5 +11,5 @@
 .took-asleep { color: var(--asleep); }
 .took-curious { color: var(--curious); }
 .took-watchful { color: var(--watchful); }
-.took-warning { color: var(--warning); }
+.took-warning { color: var(--warning-sign); }
 .took-panic { background: var(--panic); color: white; }
