@@ -8,7 +8,7 @@ with test_tabs
 test "a first gentle noise goes well, and is still there after a reload" {
   tab = open_tab("/")
   expect tab.texts(css("li h2")) == ["Biscuit", "Pepper", "Moss"]
-  tab.click("Take Pepper home")
+  press(tab, "Take Pepper home")
   expect text_of(tab, ".today") == "Monday, March 1" and text_of(tab, ".turns") == "4 turns left"
   choose(tab, "Oak drawer", "Inched", "Far off")
   press(tab, "Make the noise")
@@ -59,6 +59,22 @@ test "a double click can't push past a warning, or skip a day" {
   expect text_of(tab, ".today") == "Wednesday, March 3"
 }
 
+test "on a phone, taking a dog home starts at the top, and a second tap costs no turn" {
+  tab = open_tab("/")
+  tab.resize(390, 700)
+  tab.click("Take Moss home")
+  expect tab.bounding_box(css("h1")).y >= 0.0 and tab.is_disabled("End the day")
+  wait(1s)
+  expect not tab.is_disabled("End the day")
+}
+
+test "the game goes on when the browser can't save it" {
+  tab = open_game(:moss, 1)
+  tab.set_storage_full(true)
+  for _ in 0..2 { press(tab, "Make the noise") }
+  expect text_of(tab, ".turns") == "2 turns left"
+}
+
 test "after four turns, the day can only be ended" {
   tab = open_game(:moss, 1)
   for _ in 0..4 { press(tab, "Let him settle") }
@@ -78,7 +94,7 @@ test "a recording can't be made to bang" {
   expect text_of(tab, ".story").starts_with("Thunder tape, cut in, a room away.")
 }
 
-test "two tabs play one game, and neither can push past a warning that it hasn't shown" {
+test "two tabs play one game, and each shows the other's warning" {
   first = open_game(:biscuit, 1)
   second = open_tab("/")
   for tab in [first, second] { choose(tab, "Oak drawer", "Slammed", "Beside him") }

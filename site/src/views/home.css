@@ -1,6 +1,6 @@
 .home { max-width: 86rem; margin: auto; padding: 0 1rem 2rem; }
 header { display: flex; flex-wrap: wrap; align-items: center; gap: 0 1rem; min-height: 3.4rem; }
-h1 { font-size: 1.35rem; }
+h1 { font-size: 1.35rem; outline: none; }
 nav { display: flex; gap: 0.1rem; }
 .today { flex: 1; color: var(--soft-ink); font-weight: 600; white-space: nowrap; }
 

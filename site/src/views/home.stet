@@ -35,7 +35,7 @@ pub view Home(game: Game) {
 
   <div class="home">
     <header>
-      <h1>"The Dog Next to Construction"</h1>
+      <h1 tabindex="-1" autofocus>"The Dog Next to Construction"</h1>
       <p class="today">"{calendar.weekday(game.day)}, {calendar.date(game.day)}"</p>
       <nav aria-label="Options">
         <button

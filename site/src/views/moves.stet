@@ -48,7 +48,7 @@ view MoveButton(
   <button
     class.primary={is_advised}
     class.risky={is_risky}
-    aria-disabled={session.play.running or not game.allows(move)}
+    aria-disabled={session.is_paused or not game.allows(move)}
     on.click={session.play(move)}
   >
     children()

@@ -9,7 +9,7 @@
 }
 
 header { display: grid; gap: 0.6rem; max-width: 44rem; margin: auto; text-align: center; }
-h1 { font-size: clamp(2rem, 5vw, 3rem); line-height: 1.1; margin-bottom: 0.5rem; }
+h1 { font-size: clamp(2rem, 5vw, 3rem); line-height: 1.1; margin-bottom: 0.5rem; outline: none; }
 header p { font-size: 1.1rem; text-wrap: balance; }
 
 ul {

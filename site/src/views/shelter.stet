@@ -18,7 +18,7 @@ table portrait(rescue: Rescue) -> Signs {
 pub view Shelter(on.adopt: Rescue) {
   <main class="shelter">
     <header>
-      <h1>"The Dog Next to Construction"</h1>
+      <h1 tabindex="-1" autofocus>"The Dog Next to Construction"</h1>
       <p>
         "You're bringing home a nervous rescue dog, and a notice has just gone up on the fence. "
         <strong>"In six weeks, the building site next door brings in its pile driver."</strong>
