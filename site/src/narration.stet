@@ -40,12 +40,18 @@ pub fn advice(game: Game) -> Text {
     return "Begin with something gentle and far off, and see what he makes of it."
   }
 
+  if game.fresh_entry()?.source is some(:machine(_))
+      and machines.next_after(game.day) is some(next) {
+    return "He coped. Now find the {next.title.lower_ascii()} on the map, at number {next.number()}, and edge toward it."
+  }
+
   match signs.reaction {
     some(:asleep) => "That one's easy now, so it teaches him little. He's ready for a step up."
     some(:curious) => "That did him good, and noises like it will be easier too."
     some(:watchful) =>
       "That's his edge. He learns most there, but it tires him, so watch his appetite."
-    else => "He's ready when you are. Work toward the next machine, a step at a time."
+    else =>
+      "He's ready when you are. Work toward the next machine's number on the map, a step at a time."
   }
 }
 

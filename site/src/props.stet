@@ -2,10 +2,10 @@
 import ./noise { Depth, Noise, Suddenness }
 
 // A small speaker can't make a real bang, so nothing in the house is quite like the pile driver.
-pub table Kit | title: Str   | sharpest: Suddenness {
-  lids        | "Pot lids"   | 5
-  drawers     | "Drawers"    | 5
-  recordings  | "Recordings" | 3
+pub table Kit | sharpest: Suddenness {
+  lids        | 5
+  drawers     | 5
+  recordings  | 3
 }
 
 pub table Prop | title: Str     | kit: Kit    | depth: Depth {

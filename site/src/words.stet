@@ -40,6 +40,7 @@ pub fn happening(entry: Entry) -> Text {
   match entry.source {
     :practice => practice(entry.noise)
     :accident(accident) => accident.title
+    :machine(:scaffolding) => "The scaffolding goes up"
     :machine(machine) => "The {machine.title.lower_ascii()} starts up"
   }
 }
