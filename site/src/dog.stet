@@ -43,6 +43,8 @@ pub fn Dog.unease(self, noise: Noise) -> Int {
 // No amount of comfort cancels stress, so a dog who's wound up can't sleep through anything.
 pub fn Dog.would_react(self, noise: Noise) -> Reaction {
   claim Int(result) >= Int(@would_react_rested(noise))
+  claim if @stress >= 20 { result != :asleep }
+  claim if @unease(noise) >= 0 { result == reaction_to(@unease(noise) + @stress) }
   claim if @stress == 0 { result == @would_react_rested(noise) }
 
   reaction_to(max(0, @unease(noise)) + @stress)

@@ -62,6 +62,11 @@ pub fn Game.allows(self, move: Move) -> Bool {
 pub fn Game.play(edit self, move: Move) {
   claim if not (old self).allows(move) { identical(self, old self) }
 
+  // Each practice is one more line in the diary.
+  claim if move is :practice(noise) and (old self).allows(move) {
+    @diary.size == old @diary.size + 1 and @diary.last()?.noise == noise
+  }
+
   // Nothing that's been written in the diary is ever changed.
   claim @diary.size >= old @diary.size and @diary[..old @diary.size] == old @diary
 

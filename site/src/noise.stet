@@ -30,7 +30,7 @@ pub fn steps_apart(a: Noise, b: Noise) -> Int {
 pub fn likeness(a: Noise, b: Noise) -> Int {
   claim 0 <= result <= reach
   claim (result == reach) == (a == b)
-  claim (result > 0) == (steps_apart(a, b) < reach)
+  claim (result > 0) == (steps_apart(a, b) <= 3)
 
   max(0, reach - steps_apart(a, b))
 }
