@@ -147,7 +147,11 @@ view Pin(machine: Machine) {
   noise = machine.noise
   reach = (outer_radius(noise.distance) - ring_width / 2.0) / 2.0.sqrt()
 
-  <g class="pin" transform="translate({center_x(noise)} {center_y(noise)})">
+  <g
+    class="pin"
+    data-machine={machine.name}
+    transform="translate({center_x(noise)} {center_y(noise)})"
+  >
     <path d="M20-20L{reach} {-reach}"/>
     <circle cx={reach} cy={-reach} r="2.6"/>
     <rect x="14" y="-29" width="15" height="15" rx="4"/>

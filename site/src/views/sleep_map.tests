@@ -59,4 +59,16 @@ test "each machine is pinned to its own depth, suddenness and ring" {
     expect tab.attribute(pin, "transform")
       == tab.attribute(css("[data-noise='{place}']"), "transform")
   }
+
+  // The digger is a room away, which is the second ring in, and the rest are close by.
+  for machine in Machine.all {
+    ring = if machine == :digger { 2 } else { 3 }
+    from_center = 2.0.sqrt() * number_in(tab, ".pin[data-machine={machine.name}] circle", "cx")
+    expect from_center < number_in(tab, "[data-noise='0-0'] > circle:nth-of-type({ring})", "r")
+    expect from_center > number_in(tab, "[data-noise='0-0'] > circle:nth-of-type({ring + 1})", "r")
+  }
+}
+
+fn number_in(tab: BrowserTab, selector: Str, attribute: Str) -> F64 {
+  tab.attribute(css(selector), attribute)?.to_float() else panic("{attribute} isn't a number")
 }
