@@ -1,13 +1,15 @@
 // The diary's map of what he can sleep through.
 import ./game { Game }
-import ./noise { Noise, every_noise, steps_apart }
+import ./noise { Distance, Noise, every_noise, steps_apart }
 
 pub type Mark = unknown | sleeps | copes | upset
 
 // Seeing him hear one noise lets his owner judge those that are a step from it, and the same ones
 // from further off.
 fn tells_about(heard: Noise, noise: Noise) -> Bool {
-  claim if steps_apart(heard, noise) <= 1 { result }
+  claim result == any distance: Distance {
+    distance <= noise.distance and steps_apart(heard, Noise { ..noise, distance }) <= 1
+  }
 
   steps_apart(heard, Noise { ..noise, distance: min(noise.distance, heard.distance) }) <= 1
 }
@@ -15,11 +17,13 @@ fn tells_about(heard: Noise, noise: Noise) -> Bool {
 // The mark is for a rested dog, so his stress still has to be read from his signs.
 pub fn mark(game: Game, noise: Noise) -> Mark {
   spec is_charted = any entry in game.diary { tells_about(entry.noise, noise) }
+  spec when_rested = game.dog.rested().would_react(noise)
   claim (result == :unknown) == not is_charted
-  claim if is_charted and game.dog.stress == 0 {
-    (result == :sleeps) == (game.dog.would_react(noise) == :asleep)
-      and (result == :upset) == not game.dog.would_react(noise).is_calm()
-  }
+  claim (result == :sleeps) == (is_charted and when_rested == :asleep)
+  claim (result == :upset) == (is_charted and not when_rested.is_calm())
+
+  // No stress makes a noise that's marked as upsetting safe to try.
+  claim if result == :upset { game.dog.would_react(noise) is :warning | :panic }
 
   if not game.diary.any(entry => tells_about(entry.noise, noise)) { return :unknown }
   match game.dog.would_react_rested(noise) {

@@ -29,3 +29,11 @@ test "a fright takes back ground that he had won" {
   expect game.diary.last()?.reaction == :panic
   expect mark(game, murmur) == :copes and mark(game, Noise(0, 3, 2)) == :upset
 }
+
+test "the map leaves out the stress that he's carrying" {
+  // The slam is too far from the hum to teach him anything about it, but leaves a stress of 25.
+  hum = Noise(0, 0, 3)
+  game = replay(:biscuit, 1, [:practice(hum), :practice(Noise(3, 5, 0))])
+  expect game.dog.would_react(hum) == :curious
+  expect mark(game, hum) == :sleeps
+}

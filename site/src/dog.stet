@@ -52,6 +52,13 @@ pub fn Dog.would_react(self, noise: Noise) -> Reaction {
 
 pub fn Dog.would_react_rested(self, noise: Noise) -> Reaction { reaction_to(@unease(noise)) }
 
+// The same dog, with all that he has learned and none of his stress.
+pub spec fn Dog.rested(self) -> Dog {
+  claim result.rescue == @rescue and result.memories == @memories and result.stress == 0
+
+  Dog { ..self, stress: 0, showing: none }
+}
+
 pub fn Dog.is_warning(self) -> Bool {
   @showing is some(response) and not response.reaction.is_calm()
 }
