@@ -1,5 +1,5 @@
 // How the dog reacts to a noise, and what it teaches him.
-import ./noise { Noise, likeness }
+import ./noise { Noise, likeness, steps_apart }
 import ./reaction { Reaction, reaction_to }
 import ./rescue { Rescue }
 
@@ -21,15 +21,32 @@ pub type Dog {
 }
   claim if @is_warning() { @stress >= Reaction.warning.strain }
 
-pub fn Dog.new(rescue: Rescue) -> Dog { Dog { rescue } }
+pub fn Dog.new(rescue: Rescue) -> Dog {
+  claim result.rescue == rescue and result.memories.is_empty()
+  claim result.stress == 0 and result.showing is none
+
+  Dog { rescue }
+}
 
 // Any dog minds a noise more if it's deep, sudden or close.
 fn instinct(noise: Noise) -> Int {
   48 + 4 * noise.depth + 10 * noise.suddenness - 11 * noise.distance
 }
 
+pub proof fn deep_sudden_and_close_are_worse(mild: Noise, harsh: Noise) {
+  require harsh.depth >= mild.depth and harsh.suddenness >= mild.suddenness
+  require harsh.distance <= mild.distance and harsh != mild
+  claim instinct(harsh) > instinct(mild)
+}
+
 fn old_feelings(rescue: Rescue, noise: Noise) -> Int {
   5 * likeness(rescue.dreads, noise) - 4 * likeness(rescue.used_to, noise)
+}
+
+// His past makes him mind one noise more than other dogs do, and another less.
+pub proof fn his_past_counts(rescue: Rescue) {
+  claim Dog(rescue).unease(rescue.dreads) > instinct(rescue.dreads)
+  claim Dog(rescue).unease(rescue.used_to) < instinct(rescue.used_to)
 }
 
 // Comfort and fear both spread by this one measure, so neither reaches further than the other.
@@ -102,8 +119,9 @@ fn Dog.take_in(edit self, memory: Memory) {
 }
 
 // He remembers the noise and shows how he took it. Calm eases every noise that's like it, panic
-// worsens exactly the same ones, and his feelings about the rest stay as they were.
-spec fn has_taken_in(before: Dog, after: Dog, memory: Memory) -> Bool {
+// worsens exactly the same ones, each in proportion to its likeness, and his feelings about the
+// rest stay as they were.
+pub spec fn has_taken_in(before: Dog, after: Dog, memory: Memory) -> Bool {
   after.rescue == before.rescue
     and after.memories == before.memories + [memory]
     and after.showing == Response { reaction: memory.reaction, unease: before.unease(memory.noise) }
@@ -117,6 +135,35 @@ spec fn has_taken_in(before: Dog, after: Dog, memory: Memory) -> Bool {
         change < 0
       }
     }
+    and every other: Noise {
+      after.unease(other) - before.unease(other)
+        == memory.reaction.lesson * likeness(memory.noise, other)
+    }
+}
+
+// Of two noises, he learns more about the one that's fewer steps from what he heard, and the same
+// about two that are equally far, in whichever direction.
+pub proof fn nearer_noises_learn_more(
+  before: Dog,
+  after: Dog,
+  memory: Memory,
+  near: Noise,
+  far: Noise,
+) {
+  require has_taken_in(before, after, memory)
+
+  spec near_steps = steps_apart(memory.noise, near)
+  spec far_steps = steps_apart(memory.noise, far)
+  spec near_change = after.unease(near) - before.unease(near)
+  spec far_change = after.unease(far) - before.unease(far)
+  claim if near_steps == far_steps { near_change == far_change }
+  claim if near_steps < far_steps and near_steps <= 3 {
+    match memory.reaction {
+      :asleep | :curious | :watchful => near_change < far_change
+      :warning => near_change == far_change
+      :panic => near_change > far_change
+    }
+  }
 }
 
 // A quiet while with something to chew.

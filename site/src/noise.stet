@@ -22,9 +22,13 @@ pub fn Noise.new(depth: Depth, suddenness: Suddenness, distance: Distance) -> No
 
 pub fn steps_apart(a: Noise, b: Noise) -> Int {
   claim result >= 0 and (result == 0) == (a == b)
+  claim result
+    == gap(a.depth, b.depth) + gap(a.suddenness, b.suddenness) + gap(a.distance, b.distance)
 
   (a.depth - b.depth).abs() + (a.suddenness - b.suddenness).abs() + (a.distance - b.distance).abs()
 }
+
+spec fn gap(a: Int, b: Int) -> Int { max(a, b) - min(a, b) }
 
 // How much of what he learns from one noise carries over to the other.
 pub fn likeness(a: Noise, b: Noise) -> Int {
@@ -39,6 +43,9 @@ pub proof fn likeness_fades_evenly(noise: Noise, near: Noise, far: Noise) {
   claim likeness(noise, near) == likeness(near, noise)
   claim if steps_apart(noise, near) <= steps_apart(noise, far) {
     likeness(noise, near) >= likeness(noise, far)
+  }
+  claim if steps_apart(noise, far) == steps_apart(noise, near) + 1 and likeness(noise, near) > 0 {
+    likeness(noise, far) == likeness(noise, near) - 1
   }
 }
 

@@ -10,7 +10,14 @@ pub table Reaction | lesson: Int | strain: Int {
   panic            | 5           | 45
 }
 
-pub fn Reaction.is_calm(self) -> Bool { self is :asleep | :curious | :watchful }
+// He learns most at his edge, and least from a noise that he sleeps through.
+claim 0 > Reaction.asleep.lesson > Reaction.curious.lesson > Reaction.watchful.lesson
+
+pub fn Reaction.is_calm(self) -> Bool {
+  claim result == (self is not :warning | :panic)
+
+  self is :asleep | :curious | :watchful
+}
 
 // Pressure is his unease about a noise, plus the stress that he's carrying.
 pub table reaction_to(pressure: Int) -> Reaction {
