@@ -62,12 +62,19 @@ pub fn Dog.would_react(self, noise: Noise) -> Reaction {
   claim Int(result) >= Int(@would_react_rested(noise))
   claim if @stress >= 20 { result != :asleep }
   claim if @unease(noise) >= 0 { result == reaction_to(@unease(noise) + @stress) }
+  claim if @unease(noise) < 0 { result == reaction_to(@stress) }
   claim if @stress == 0 { result == @would_react_rested(noise) }
 
   reaction_to(max(0, @unease(noise)) + @stress)
 }
 
 pub fn Dog.would_react_rested(self, noise: Noise) -> Reaction { reaction_to(@unease(noise)) }
+
+// Nothing but his unease and his stress decides how he reacts, and more of either never calms him.
+pub proof fn unease_and_stress_never_calm_him(easier: Dog, harder: Dog, noise: Noise) {
+  require easier.unease(noise) <= harder.unease(noise) and easier.stress <= harder.stress
+  claim Int(easier.would_react(noise)) <= Int(harder.would_react(noise))
+}
 
 // The same dog, with all that he has learned and none of his stress.
 pub spec fn Dog.rested(self) -> Dog {
@@ -118,26 +125,39 @@ fn Dog.take_in(edit self, memory: Memory) {
   @memories.push(memory)
 }
 
-// He remembers the noise and shows how he took it. Calm eases every noise that's like it, panic
-// worsens exactly the same ones, each in proportion to its likeness, and his feelings about the
-// rest stay as they were.
+// He remembers the noise, shows how he took it, learns from it and carries its strain.
 pub spec fn has_taken_in(before: Dog, after: Dog, memory: Memory) -> Bool {
   after.rescue == before.rescue
     and after.memories == before.memories + [memory]
     and after.showing == Response { reaction: memory.reaction, unease: before.unease(memory.noise) }
-    and every other: Noise {
-      change = after.unease(other) - before.unease(other)
-      if likeness(memory.noise, other) == 0 or memory.reaction == :warning {
+    and has_learned(before, after, memory)
+    and is_strained_by(memory.reaction, before.stress, after.stress)
+}
+
+// Calm eases every noise that's like the one he heard, and panic worsens exactly the same ones,
+// each in proportion to its likeness. His feelings about the rest stay as they were.
+spec fn has_learned(before: Dog, after: Dog, memory: Memory) -> Bool {
+  every other: Noise {
+    change = after.unease(other) - before.unease(other)
+    change == memory.reaction.lesson * likeness(memory.noise, other)
+      and if likeness(memory.noise, other) == 0 or memory.reaction == :warning {
         change == 0
       } else if memory.reaction == :panic {
         change > 0
       } else {
         change < 0
       }
-    }
-    and every other: Noise {
-      after.unease(other) - before.unease(other)
-        == memory.reaction.lesson * likeness(memory.noise, other)
+  }
+}
+
+// Sleeping through a noise relieves him, and any other reaction tires him, until he reaches a
+// limit.
+spec fn is_strained_by(reaction: Reaction, before: Stress, after: Stress) -> Bool {
+  after == min(max(0, before + reaction.strain), 100)
+    and if reaction == :asleep {
+      after < before or before == 0
+    } else {
+      after > before or before == 100
     }
 }
 
@@ -168,8 +188,9 @@ pub proof fn nearer_noises_learn_more(
 
 // A quiet while with something to chew.
 pub fn Dog.settle(edit self) {
-  claim @memories == old @memories and @showing is none
+  claim @rescue == old @rescue and @memories == old @memories and @showing is none
   claim @stress < old @stress or @stress == 0
+  claim @stress == max(0, old @stress - 20)
 
   @stress = max(0, @stress - relief_from_settling)
   @showing = none
@@ -177,7 +198,7 @@ pub fn Dog.settle(edit self) {
 
 // Sleep only takes half of his stress away, so a hard day reaches into the next.
 pub fn Dog.sleep(edit self) {
-  claim @memories == old @memories and @showing is none
+  claim @rescue == old @rescue and @memories == old @memories and @showing is none
   claim @stress == old @stress / 2
 
   @stress /= 2

@@ -42,3 +42,16 @@ test "each dog's past sets him apart" {
   expect Dog(:pepper).unease(thunder) == 87
   expect Dog(:moss).unease(thunder) == 107
 }
+
+test "each reaction has its own cost, and sleeping through a noise is a relief" {
+  // These are too far apart to teach him about each other. His unease about them is 15, 35 and 55.
+  (hum, rumble, clash) = (Noise(0, 0, 3), Noise(5, 0, 3), Noise(0, 4, 3))
+  var dog = Dog(:pepper)
+  expect dog.practice(rumble) == :curious and dog.stress == 3
+  expect dog.practice(hum) == :asleep and dog.stress == 0
+  expect dog.practice(hum) == :asleep and dog.stress == 0
+  expect dog.practice(clash) == :watchful and dog.stress == 9
+  expect dog.practice(bang) == :warning and dog.stress == 34
+  expect dog.practice(bang) == :panic and dog.stress == 79
+  expect dog.practice(bang) == :panic and dog.stress == 100
+}

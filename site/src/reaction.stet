@@ -13,6 +13,13 @@ pub table Reaction | lesson: Int | strain: Int {
 // He learns most at his edge, and least from a noise that he sleeps through.
 claim 0 > Reaction.asleep.lesson > Reaction.curious.lesson > Reaction.watchful.lesson
 
+// The worse he takes a noise, the more it costs him.
+claim every better: Reaction {
+  every worse: Reaction {
+    if Int(better) < Int(worse) { better.strain < worse.strain }
+  }
+}
+
 pub fn Reaction.is_calm(self) -> Bool {
   claim result == (self is not :warning | :panic)
 
@@ -26,6 +33,10 @@ pub table reaction_to(pressure: Int) -> Reaction {
   40..=59 => :watchful
   60..=79 => :warning
   else    => :panic
+}
+
+pub proof fn every_twenty_points_is_one_reaction_worse(pressure: Int) {
+  claim Int(reaction_to(pressure)) == min(max(0, pressure) / 20, 4)
 }
 
 pub proof fn more_pressure_is_never_calmer(less: Int, more: Int) {
