@@ -1,6 +1,7 @@
 // The diary's map of what he can sleep through.
 import ./game { Game }
 import ./noise { Distance, Noise, every_noise, steps_apart }
+import ./signs { signs_of }
 
 pub type Mark = unknown | sleeps | copes | upset
 
@@ -31,6 +32,12 @@ pub fn mark(game: Game, noise: Noise) -> Mark {
     :curious | :watchful => :copes
     :warning | :panic => :upset
   }
+}
+
+// A player who trusts the map and his appetite is never led into trouble.
+pub proof fn the_map_is_safe_while_he_eats(game: Game, noise: Noise) {
+  require signs_of(game.dog).appetite is :eager | :slow
+  claim if mark(game, noise) == :sleeps { game.dog.would_react(noise).is_calm() }
 }
 
 pub fn count_marked(game: Game, wanted: Mark) -> Int {

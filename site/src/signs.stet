@@ -1,6 +1,6 @@
 // What the player can see of his feelings. Each sign tells of something different: his ears of the
 // noise, his appetite of the stress he's carrying, and his tail of the two together.
-import ./dog { Dog, Stress }
+import ./dog { Dog, Memory, Stress, has_taken_in }
 import ./reaction { Reaction, reaction_to }
 
 pub type Ears = loose | pricked | sideways | back | flat
@@ -36,6 +36,17 @@ table appetite_for(stress: Stress) -> Appetite {
 pub fn signs_of(dog: Dog) -> Signs {
   claim dog.is_warning() == (result.tail is :tucked | :trembling)
   claim if dog.is_warning() { result.appetite is :leaves_it | :turns_away }
+  claim result.reaction == dog.showing?.reaction
+
+  // His appetite goes by his stress alone, and slips a step at each of these marks.
+  claim Int(result.appetite) == [10, 25, 45].count(mark => dog.stress >= mark)
+
+  // Ears and tails are listed from the calmest to the worst, as reactions are.
+  claim match dog.showing {
+    some(response) => Int(result.ears) == Int(reaction_to(response.unease))
+      and Int(result.tail) == Int(response.reaction)
+    none => result.ears == :loose and result.tail == :resting
+  }
 
   appetite = appetite_for(dog.stress)
   response = dog.showing
@@ -46,6 +57,13 @@ pub fn signs_of(dog: Dog) -> Signs {
     appetite,
     reaction: response.reaction,
   }
+}
+
+// After any noise, his ears show how he'd have taken it with no stress. So the player who sees a
+// tucked tail can tell whether it was the noise or the stress that was too much.
+pub proof fn ears_leave_stress_out(before: Dog, after: Dog, memory: Memory) {
+  require has_taken_in(before, after, memory)
+  claim Int(signs_of(after).ears) == Int(before.rested().would_react(memory.noise))
 }
 
 // How a dog who began the day rested looks after one noise.

@@ -27,3 +27,14 @@ test "settling untucks his tail before it brings his appetite back" {
   expect signs_of(dog)
     == Signs { ears: :loose, tail: :resting, appetite: :leaves_it, reaction: none }
 }
+
+test appetite_for {
+  0   => :eager
+  9   => :eager
+  10  => :slow
+  24  => :slow
+  25  => :leaves_it
+  44  => :leaves_it
+  45  => :turns_away
+  100 => :turns_away
+}
