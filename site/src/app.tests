@@ -31,6 +31,8 @@ test "he warns first, and only pushing on is too much" {
   press(tab, "Push on anyway")
   expect text_of(tab, ".story").ends_with("That was too much.")
   expect signs(tab) == ["Pinned flat", "Tucked, trembling", "Won't look at it"]
+  expect text_of(tab, ".advice")
+    == "Noises like that one will frighten him more now. Let him settle before anything else."
 }
 
 test "settling lifts the warning, but the stress that's left spoils an easy noise" {

@@ -2,8 +2,9 @@
 // the player can see, so it gives away nothing that the dog doesn't.
 import ./calendar
 import ./game { Game, turns_a_day }
-import ./machines
-import ./signs { Signs, signs_of }
+import ./machines { Machine }
+import ./reaction { reaction_to }
+import ./signs { signs_of }
 import ./words
 
 pub fn story(game: Game) -> Text {
@@ -20,47 +21,91 @@ pub fn story(game: Game) -> Text {
   "{calendar.weekday(game.day)} begins quietly."
 }
 
-pub fn advice(game: Game) -> Text {
+type Advice =
+  | fear_has_spread(has_turns: Bool)
+  | day_is_done
+  | too_big_a_step
+  | too_much_stress
+  | off_his_food
+  | rest_before(Machine)
+  | begin_gently
+  | edge_toward(Machine)
+  | step_up
+  | did_him_good
+  | at_his_edge
+  | ready
+
+pub fn advice(game: Game) -> Text { wording(choose_advice(game)) }
+
+fn choose_advice(game: Game) -> Advice {
+  // The player is told of the harm after every panic, and never of harm that wasn't done.
+  claim (result is :fear_has_spread(_)) == (game.dog.showing?.reaction == :panic)
+
+  // While he's warning, the advice is always to stop.
+  claim if game.dog.is_warning() {
+    result is :fear_has_spread(_) | :too_big_a_step | :too_much_stress | :day_is_done
+  }
+
+  // A warning is blamed on the noise only if that would have upset him rested.
+  claim if game.dog.showing is some(response)
+      and response.reaction == :warning
+      and game.turns_left > 0 {
+    result
+      == if reaction_to(response.unease).is_calm() { :too_much_stress } else { :too_big_a_step }
+  }
+
+  // The player is never told to use a turn that isn't there, or to stop while there are some.
+  claim (result is :day_is_done | :fear_has_spread(false)) == (game.turns_left == 0)
+
   signs = signs_of(game.dog)
-  if game.turns_left == 0 {
-    return "That's all for today. A night's sleep will take half of his stress away."
+  if signs.reaction == :panic { return :fear_has_spread(game.turns_left > 0) }
+  if game.turns_left == 0 { return :day_is_done }
+  if game.dog.is_warning() {
+    return if signs.ears is :back | :flat { :too_big_a_step } else { :too_much_stress }
   }
 
-  if game.dog.is_warning() { return advice_on_trouble(signs) }
-  if signs.appetite is :leaves_it | :turns_away {
-    return "He's off his food, so he's carrying stress, and any noise will seem worse than it is."
-  }
-
+  if signs.appetite is :leaves_it | :turns_away { return :off_his_food }
   if game.turns_left == 1
       and machines.arriving_on(min(game.day + 1, calendar.last_day)) is some(machine) {
-    return "The {machine.title.lower_ascii()} comes next. He'll take it best if he goes to bed relaxed."
+    return :rest_before(machine)
   }
 
-  if game.diary.is_empty() {
-    return "Begin with something gentle and far off, and see what he makes of it."
-  }
-
+  if game.diary.is_empty() { return :begin_gently }
   if game.fresh_entry()?.source is some(:machine(_))
       and machines.next_after(game.day) is some(next) {
-    return "He coped. Now find the {next.title.lower_ascii()} on the map, at number {next.number()}, and edge toward it."
+    return :edge_toward(next)
   }
 
   match signs.reaction {
-    some(:asleep) => "That one's easy now, so it teaches him little. He's ready for a step up."
-    some(:curious) => "That did him good, and noises like it will be easier too."
-    some(:watchful) =>
-      "That's his edge. He learns most there, but it tires him, so watch his appetite."
-    else =>
-      "He's ready when you are. Work toward the next machine's number on the map, a step at a time."
+    some(:asleep) => :step_up
+    some(:curious) => :did_him_good
+    some(:watchful) => :at_his_edge
+    else => :ready
   }
 }
 
-fn advice_on_trouble(signs: Signs) -> Str {
-  if signs.reaction == :panic {
-    "Noises like that one will frighten him more now. Let him settle before anything else."
-  } else if signs.ears is :back | :flat {
-    "His ears say that the noise is too big a step. Let him settle, then try a gentler one."
-  } else {
-    "His ears say that it's less the noise than the stress he's carrying. Let him settle."
+fn wording(chosen: Advice) -> Text {
+  match chosen {
+    :fear_has_spread(true) =>
+      "Noises like that one will frighten him more now. Let him settle before anything else."
+    :fear_has_spread(false) =>
+      "Noises like that one will frighten him more now. That's all for today, so let him sleep."
+    :day_is_done => "That's all for today. A night's sleep will take half of his stress away."
+    :too_big_a_step =>
+      "His ears say that the noise is too big a step. Let him settle, then try a gentler one."
+    :too_much_stress =>
+      "His ears say that it's less the noise than the stress he's carrying. Let him settle."
+    :off_his_food =>
+      "He's off his food, so he's carrying stress, and any noise will seem worse than it is."
+    :rest_before(machine) =>
+      "The {machine.title.lower_ascii()} comes next. He'll take it best if he goes to bed relaxed."
+    :begin_gently => "Begin with something gentle and far off, and see what he makes of it."
+    :edge_toward(next) => "He coped. Now find the {next.title.lower_ascii()} on the map, at number {next.number()}, and edge toward it."
+    :step_up => "That one's easy now, so it teaches him little. He's ready for a step up."
+    :did_him_good => "That did him good, and noises like it will be easier too."
+    :at_his_edge =>
+      "That's his edge. He learns most there, but it tires him, so watch his appetite."
+    :ready =>
+      "He's ready when you are. Work toward the next machine's number on the map, a step at a time."
   }
 }

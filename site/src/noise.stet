@@ -44,6 +44,7 @@ pub proof fn likeness_fades_evenly(noise: Noise, near: Noise, far: Noise) {
   claim if steps_apart(noise, near) <= steps_apart(noise, far) {
     likeness(noise, near) >= likeness(noise, far)
   }
+
   claim if steps_apart(noise, far) == steps_apart(noise, near) + 1 and likeness(noise, near) > 0 {
     likeness(noise, far) == likeness(noise, near) - 1
   }

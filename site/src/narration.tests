@@ -1,0 +1,57 @@
+import ./game { Move, replay }
+import ./noise { Noise }
+
+// A rested Biscuit sleeps through the hum, is curious about the tinkle, and so on up to the slam.
+const hum = Move.practice(Noise(0, 0, 3))
+const tinkle = Move.practice(Noise(0, 2, 3))
+const clash = Move.practice(Noise(0, 4, 3))
+const slam = Move.practice(Noise(3, 5, 0))
+
+fn advice_after(moves: [Move]) -> Text { advice(replay(:biscuit, 1, moves)) }
+
+test "after a panic, the advice says that the fear has spread" {
+  expect advice_after([slam, slam])
+    == "Noises like that one will frighten him more now. Let him settle before anything else."
+}
+
+test "a panic on the day's last turn gets its advice too" {
+  expect advice_after([:settle, :settle, slam, slam])
+    == "Noises like that one will frighten him more now. That's all for today, so let him sleep."
+}
+
+test "so does a panic at a machine" {
+  game = replay(:biscuit, 1, List.filled(15, Move.next_day))
+  expect game.reaction_to(:jackhammer) == :panic
+  expect advice(game).starts_with("Noises like that one will frighten him more now.")
+}
+
+test "after a warning, the advice blames the noise or the stress, as his ears do" {
+  expect advice_after([slam])
+    == "His ears say that the noise is too big a step. Let him settle, then try a gentler one."
+  expect advice_after([slam, :settle, clash])
+    == "His ears say that it's less the noise than the stress he's carrying. Let him settle."
+}
+
+test "each calm reaction has its own advice" {
+  expect advice_after([]).starts_with("Begin with something gentle")
+  expect advice_after([hum]).starts_with("That one's easy now")
+  expect advice_after([tinkle]).starts_with("That did him good")
+  expect advice_after([clash]).starts_with("That's his edge.")
+  expect advice_after([clash, :settle]).starts_with("He's ready when you are.")
+  expect advice_after([hum, hum, hum, hum]).starts_with("That's all for today.")
+}
+
+test "only the last turn before a machine brings a reminder of it" {
+  reminder = "The generator comes next. He'll take it best if he goes to bed relaxed."
+  expect advice_after([:next_day, :next_day, :settle, :settle, :settle]) == reminder
+  expect advice_after([:next_day, :next_day, :settle, :settle]) != reminder
+  expect advice_after([:next_day, :settle, :settle, :settle]) != reminder
+}
+
+test "the story tells of the last thing that happened" {
+  expect story(Game(:biscuit, 1)).starts_with("Biscuit has found his bed")
+  expect story(replay(:biscuit, 1, [hum]))
+    == "Teapot lid, slid, far off. Biscuit sleeps right through it."
+  expect story(replay(:biscuit, 1, [hum, :settle])).starts_with("Biscuit has a quiet while")
+  expect story(replay(:pepper, 2, [:next_day, hum, :next_day])) == "Saturday begins quietly."
+}
