@@ -80,7 +80,12 @@ pub proof fn unease_and_stress_never_calm_him(easier: Dog, harder: Dog, noise: N
 pub spec fn Dog.rested(self) -> Dog {
   claim result.rescue == @rescue and result.memories == @memories and result.stress == 0
 
-  Dog { ..self, stress: 0, showing: none }
+  @between_noises(0)
+}
+
+// The same dog, carrying this much stress, with no noise to react to.
+pub spec fn Dog.between_noises(self, stress: Stress) -> Dog {
+  Dog { ..self, stress, showing: none }
 }
 
 pub fn Dog.is_warning(self) -> Bool {

@@ -1,13 +1,14 @@
 // The six weeks: the moves that a player can make, and the diary that records what he hears.
 import json { Json }
 import ./calendar { Day, last_day }
-import ./dog { Dog, Memory }
+import ./dog { Dog, Memory, has_taken_in }
 import ./machines { Machine }
-import ./mornings { Source, morning_sound }
+import ./mornings { Sound, Source, morning_sound }
 import ./noise { Noise }
 import ./props { can_be_made }
 import ./reaction { Reaction }
 import ./rescue { Rescue }
+import ./signs { signs_of }
 
 pub const turns_a_day = 4
 
@@ -45,11 +46,21 @@ spec fn is_bad_sign(entry: Entry, day: Day) -> Bool {
   entry.day == day and entry.reaction is :warning | :panic
 }
 
-pub fn Game.new(rescue: Rescue, seed: u32) -> Game { Game { seed, dog: Dog(rescue) } }
+pub fn Game.new(rescue: Rescue, seed: u32) -> Game {
+  claim result.seed == seed and result.dog == Dog(rescue) and result.diary.is_empty()
+  claim result.day == 0 and result.turns_left == 4
+
+  Game { seed, dog: Dog(rescue) }
+}
 
 pub fn Game.is_over(self) -> Bool { @day == last_day }
 
 pub fn Game.allows(self, move: Move) -> Bool {
+  claim result
+    == (@day < last_day
+      and (move == :next_day or @turns_left > 0)
+      and if move is :practice(noise) { can_be_made(noise) })
+
   if @is_over() { return false }
   match move {
     :practice(noise) => @turns_left > 0 and can_be_made(noise)
@@ -61,6 +72,22 @@ pub fn Game.allows(self, move: Move) -> Bool {
 // A move that isn't allowed changes nothing.
 pub fn Game.play(edit self, move: Move) {
   claim if not (old self).allows(move) { identical(self, old self) }
+  claim @seed == old @seed and @dog.rescue == old @dog.rescue
+  claim if (old self).allows(move) {
+    match move {
+      :practice(noise) => has_practiced(old self, self, noise)
+      :settle => has_settled(old self, self)
+      :next_day => has_begun_next_day(old self, self)
+    }
+  }
+
+  // Practice is only too much if the player went ahead while his signs said to stop.
+  claim if move is :practice(_)
+      and @diary.size > old @diary.size
+      and @diary.last()?.reaction == :panic {
+    signs = signs_of(old @dog)
+    signs.tail is :tucked | :trembling and signs.appetite is :leaves_it | :turns_away
+  }
 
   // Each practice is one more line in the diary.
   claim if move is :practice(noise) and (old self).allows(move) {
@@ -76,6 +103,47 @@ pub fn Game.play(edit self, move: Move) {
     :settle => @settle()
     :next_day => @start_next_day()
   }
+}
+
+// He takes a practice as he'd take any noise, except that it's broken off at his first warning.
+spec fn has_practiced(before: Game, after: Game, noise: Noise) -> Bool {
+  untempered = before.dog.would_react(noise)
+  reaction = if untempered == :panic and not before.dog.is_warning() {
+    :warning
+  } else {
+    untempered
+  }
+
+  has_spent_a_turn(before, after)
+    and has_taken_in(before.dog, after.dog, Memory { noise, reaction })
+    and after.diary
+      == before.diary + [Entry { day: before.day, source: :practice, noise, reaction }]
+}
+
+spec fn has_settled(before: Game, after: Game) -> Bool {
+  has_spent_a_turn(before, after)
+    and after.diary == before.diary
+    and after.dog == before.dog.between_noises(max(0, before.dog.stress - 20))
+}
+
+spec fn has_spent_a_turn(before: Game, after: Game) -> Bool {
+  after.day == before.day and after.turns_left == before.turns_left - 1
+}
+
+// He settles for the turns that are left, sleeps off half of the rest, and then hears whatever the
+// morning brings, at its full strength.
+spec fn has_begun_next_day(before: Game, after: Game) -> Bool {
+  woken = before.dog.between_noises(max(0, before.dog.stress - 20 * before.turns_left) / 2)
+  after.day == before.day + 1
+    and after.turns_left == 4
+    and match morning_sound(before.seed, after.day) {
+      some(Sound { source, noise }) => {
+        reaction = woken.would_react(noise)
+        has_taken_in(woken, after.dog, Memory { noise, reaction })
+          and after.diary == before.diary + [Entry { day: after.day, source, noise, reaction }]
+      }
+      none => after.dog == woken and after.diary == before.diary
+    }
 }
 
 fn Game.practice(edit self, noise: Noise) {
