@@ -32,6 +32,20 @@ pub type Game {
   claim every entry in @diary { entry.day <= @day }
   claim every i in 1..@diary.size { @diary[i - 1].day <= @diary[i].day }
 
+  // Each machine is heard just once, on its date.
+  claim every machine: Machine {
+    @diary.count(entry => entry.source == :machine(machine))
+      == if machine.day <= @day { 1 } else { 0 }
+  }
+  claim every entry in @diary {
+    if entry.source is :machine(machine) { entry.day == machine.day }
+  }
+
+  // What he's showing is his reaction to today's last entry.
+  claim if @dog.showing is some(response) {
+    @diary.last() is some(entry) and entry.day == @day and entry.reaction == response.reaction
+  }
+
   // Practice is only ever too much straight after a bad sign on the same day.
   claim every i, entry in @diary {
     if entry.source == :practice and entry.reaction == :panic {
@@ -195,11 +209,24 @@ pub fn replay_through(rescue: Rescue, seed: u32, moves: [Move], day: Day) -> Gam
 
 // The entry that he's still reacting to, if he hasn't settled or slept since.
 pub fn Game.fresh_entry(self) -> Entry? {
+  claim result?.reaction == @dog.showing?.reaction
+  claim if result is some(entry) { entry == @diary.last() and entry.day == @day }
+
   if @dog.showing is none { none } else { @diary.last() }
 }
 
 // How he took a machine, once it has come.
 pub fn Game.reaction_to(self, machine: Machine) -> Reaction? {
+  claim (result is none) == (@day < machine.day)
+  claim if result is some(reaction) {
+    any entry in @diary {
+      entry.source == :machine(machine) and entry.reaction == reaction
+    }
+  }
+
+  // No game is left without an ending.
+  claim if @is_over() { result is not none }
+
   @diary.first_where(entry => entry.source == :machine(machine))?.reaction
 }
 

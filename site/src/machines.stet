@@ -1,5 +1,5 @@
 // The machines on the notice. One starts up every Monday morning.
-import ./calendar { Day }
+import ./calendar { Day, last_day }
 import ./noise { Noise }
 
 pub table Machine | title: Str    | day: Day | noise: Noise {
@@ -13,7 +13,14 @@ pub table Machine | title: Str    | day: Day | noise: Noise {
 
 pub fn arriving_on(day: Day) -> Machine? { Machine.all.first_where(machine => machine.day == day) }
 
-pub fn next_after(day: Day) -> Machine? { Machine.all.first_where(machine => machine.day > day) }
+pub fn next_after(day: Day) -> Machine? {
+  claim (result is none) == (day == last_day)
+  claim if result is some(next) {
+    next.day > day and every other: Machine { other.day <= day or other.day >= next.day }
+  }
+
+  Machine.all.first_where(machine => machine.day > day)
+}
 
 // Its place on the notice, counted from 1.
 pub fn Machine.number(self) -> Int { Int(self) + 1 }

@@ -26,6 +26,18 @@ pub data Sound { source: Source, noise: Noise }
 // The same seed always brings the same accidents, so reloading the page can't dodge one.
 pub fn morning_sound(seed: u32, day: Day) -> Sound? {
   claim result?.source != :practice
+  claim every machine: Machine {
+    (result?.source == :machine(machine)) == (machine.day == day)
+  }
+
+  claim if day == 0 { result is none }
+
+  // What he hears is the noise that the diary names.
+  claim match result {
+    some(Sound { source: :machine(machine), noise }) => noise == machine.noise
+    some(Sound { source: :accident(accident), noise }) => noise == accident.noise
+    else => true
+  }
 
   if machines.arriving_on(day) is some(machine) {
     return Sound { source: :machine(machine), noise: machine.noise }
