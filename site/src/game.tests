@@ -65,3 +65,21 @@ test "the diary has each morning's noise, and then that day's practice" (
 
   expect game.diary.map(entry => (Int(entry.day), entry.source, entry.noise)) == expected
 }
+
+test "looking back at a day gives the diary up to that night, and no further" (
+  rescue: Rescue,
+  seed: u32,
+  moves: List<Move>,
+  day: Day,
+) {
+  now = replay(rescue, seed, moves)
+  then = replay_through(rescue, seed, moves, day)
+  expect then.day == min(day, now.day)
+  expect then.diary == now.diary.filter(entry => entry.day <= day)
+}
+
+test "the last practice is the latest one, whatever he has overheard since" {
+  expect Game(:pepper, 2).last_practice() is none
+  game = replay(:pepper, 2, [:practice(slam), :practice(tinkle), :next_day])
+  expect game.diary.size == 3 and game.last_practice() == tinkle
+}

@@ -32,3 +32,31 @@ test "nothing in the house can make the pile driver's noise" {
   expect not props.can_be_made(Machine.pile_driver.noise)
   expect props.nearest_practice(Machine.pile_driver.noise) == Noise(5, 3, 1)
 }
+
+// A saved game keeps only its seed, so other dice or other noises would change its story.
+test "a seed goes on bringing the mornings that it always has" {
+  sounds = List.filled_by(19, day => morning_sound(7, day))
+  names = sounds.map(sound => match sound?.source {
+    some(:accident(accident)) => accident.name
+    some(:machine(machine)) => machine.name
+    else => "-"
+  })
+
+  expect names.chunks(3).map(week => week.join(" ")) == [
+    "- washer motorbike",
+    "generator washer bottles",
+    "saw sneeze book",
+    "digger - washer",
+    "scaffolding sneeze book",
+    "jackhammer bottles doorbell",
+    "pile_driver",
+  ]
+}
+
+test "the accidents and machines go on making the noises that they always have" {
+  expect Accident.all.map(accident => digits(accident.noise)).join(" ")
+    == "012 323 412 523 143 132 042 443 253 231 331"
+  expect Machine.all.map(machine => digits(machine.noise)).join(" ") == "411 041 442 151 351 551"
+}
+
+fn digits(noise: Noise) -> Text { "{noise.depth}{noise.suddenness}{noise.distance}" }

@@ -1,0 +1,140 @@
+// A plain version of the whole game, which shares no rule and no number with the real one. Many
+// claims take their numbers from the code, so this is what notices when one is changed. That
+// matters, since a saved game is replayed by whatever the numbers are now.
+import ./chart { Mark }
+import ./game { Entry, Game, Move }
+import ./mornings { Source, morning_sound }
+import ./noise { Noise }
+import ./owners { Owner }
+import ./reaction { Reaction }
+import ./rescue { Rescue }
+
+// It keeps his unease about every noise, where the real dog keeps his memories.
+type Model {
+  seed: u32,
+  unease: Map<Noise, Int> = Map(),
+  stress: Int = 0,
+  is_warning: Bool = false,
+  day: Int = 0,
+  turns_used: Int = 0,
+  diary: List<Entry> = [],
+}
+
+fn Model.new(rescue: Rescue, seed: u32) -> Model {
+  var model = Model { seed }
+  for i in 0..144 {
+    (depth, suddenness, distance) = (i / 24, i / 4 % 6, i % 4)
+    model.unease[Noise(depth, suddenness, distance)] =
+      48 + 4 * depth + 10 * suddenness - 11 * distance
+  }
+
+  (dreaded, familiar) = match rescue {
+    :biscuit => (Noise(1, 3, 0), Noise(4, 1, 2))
+    :pepper => (Noise(3, 4, 0), Noise(1, 2, 2))
+    :moss => (Noise(5, 3, 1), Noise(2, 2, 1))
+  }
+
+  model.spread(dreaded, 5)
+  model.spread(familiar, -4)
+  model
+}
+
+fn steps(a: Noise, b: Noise) -> Int {
+  [a.depth - b.depth, a.suddenness - b.suddenness, a.distance - b.distance].sum(gap => gap.abs())
+}
+
+fn Model.spread(edit self, from: Noise, amount: Int) {
+  for noise, edit unease in @unease {
+    if steps(from, noise) <= 3 { unease += amount * (4 - steps(from, noise)) }
+  }
+}
+
+fn Model.hear(edit self, source: Source, noise: Noise) {
+  pressure = max(0, @unease.get(noise) else panic("no such noise")) + @stress
+  is_broken_off = source == :practice and not @is_warning
+  (reaction, lesson, strain) = if pressure < 20 {
+    (Reaction.asleep, -1, -3)
+  } else if pressure < 40 {
+    (Reaction.curious, -4, 3)
+  } else if pressure < 60 {
+    (Reaction.watchful, -5, 9)
+  } else if pressure < 80 or is_broken_off {
+    (Reaction.warning, 0, 25)
+  } else {
+    (Reaction.panic, 5, 45)
+  }
+
+  @spread(noise, lesson)
+  @stress = (@stress + strain).clamp(0, 100)
+  @is_warning = pressure >= 60
+  @diary.push(Entry { day: @day, source, noise, reaction })
+}
+
+fn Model.play(edit self, move: Move) {
+  if @day == 18 or (@turns_used == 4 and move != :next_day) { return }
+  match move {
+    :practice(noise) => {
+      if noise.depth >= 4 and noise.suddenness >= 4 { return }
+      @hear(:practice, noise)
+      @turns_used += 1
+    }
+    :settle => {
+      @stress = max(0, @stress - 20)
+      @is_warning = false
+      @turns_used += 1
+    }
+    :next_day => {
+      @stress = max(0, @stress - 20 * (4 - @turns_used)) / 2
+      @is_warning = false
+      @turns_used = 0
+      @day += 1
+
+      // The dice are the one thing that's shared. mornings.tests pins what they bring.
+      if morning_sound(@seed, @day) is some(sound) { @hear(sound.source, sound.noise) }
+    }
+  }
+}
+
+fn Model.mark(self, noise: Noise, unease: Int) -> Mark {
+  var is_charted = false
+  for distance in 0..=noise.distance {
+    closer = Noise { ..noise, distance }
+    if @diary.any(entry => steps(entry.noise, closer) <= 1) { is_charted = true }
+  }
+
+  if not is_charted { return :unknown }
+  if unease < 20 { :sleeps } else if unease < 60 { :copes } else { :upset }
+}
+
+fn expect_same_game(rescue: Rescue, seed: u32, moves: [Move]) {
+  var game = Game(rescue, seed), model = Model(rescue, seed)
+  for move in moves {
+    game.play(move)
+    model.play(move)
+    expect game.diary == model.diary
+    expect game.dog.stress == model.stress and game.dog.is_warning() == model.is_warning
+    expect game.day == model.day and game.turns_left == 4 - model.turns_used
+  }
+
+  for noise, unease in model.unease {
+    expect game.dog.unease(noise) == unease
+    expect chart.mark(game, noise) == model.mark(noise, unease)
+  }
+
+  for mark in Mark.all {
+    expect chart.count_marked(game, mark)
+      == model.unease.count((noise, unease) => model.mark(noise, unease) == mark)
+  }
+}
+
+test "any moves give the same game as the model" (rescue: Rescue, seed: u32, moves: List<Move>) {
+  expect_same_game(rescue, seed, moves)
+}
+
+// Random moves seldom last six weeks, and never teach him much.
+test "each kind of owner has the same six weeks as in the model" {
+  owner = each(Owner.idle, Owner.reckless, Owner.timid, Owner.careful)
+  for rescue in Rescue.all {
+    expect_same_game(rescue, 11, owners.moves_of(owner, rescue, 11))
+  }
+}
