@@ -1,6 +1,6 @@
 import test_tabs { css, open_tab, wait }
 import ./game { Move }
-import ./helpers { choose, open_game, press, signs, storage_key, text_of }
+import ./helpers { choose, open_game, press, save_unheard, signs, storage_key, text_of }
 import ./noise { Noise }
 
 with test_tabs
@@ -75,6 +75,11 @@ test "the game goes on when the browser can't save it" {
   tab.set_storage_full(true)
   for _ in 0..2 { press(tab, "Make the noise") }
   expect text_of(tab, ".turns") == "2 turns left"
+  for button in ["Start again", "Erase and start again", "Take Pepper home", "Make the noise"] {
+    press(tab, button)
+  }
+
+  expect text_of(tab, ".diary h2") == "Pepper's diary" and text_of(tab, ".turns") == "3 turns left"
 }
 
 test "after four turns, the day can only be ended" {
@@ -104,6 +109,39 @@ test "two tabs play one game, and each shows the other's warning" {
   expect second.is_visible("Push on anyway") and not second.is_visible("Make the noise")
   press(second, "Let him settle")
   expect text_of(first, ".turns") == "2 turns left"
+}
+
+test "a tab that missed a warning shows it, and a double click there can't push past it" {
+  tab = open_game(:biscuit, 1)
+  choose(tab, "Oak drawer", "Slammed", "Beside him")
+  save_unheard(tab, :biscuit, 1, [:practice(Noise(3, 5, 0))])
+  tab.click("Make the noise")
+  expect text_of(tab, ".diary .verdict") == "Warning"
+  tab.press("enter")
+  wait(1s)
+  tab.press("enter")
+  wait(2s)
+  expect text_of(tab, ".diary .verdict") == "Warning"
+  press(tab, "Push on anyway")
+  expect text_of(tab, ".diary .verdict") == "Warning | Too much"
+}
+
+test "a tab that was left at the shelter can't erase a game that has begun since" {
+  tab = open_tab("/")
+  save_unheard(tab, :pepper, 1, [:practice(Noise(0, 0, 3))])
+  tab.click("Take Moss home")
+  tab.reload()
+  expect text_of(tab, ".diary h2") == "Pepper's diary" and text_of(tab, ".total") == "1 noise"
+}
+
+test "a question about erasing one game can't erase the next" {
+  first = open_game(:pepper, 1)
+  second = open_tab("/")
+  first.click("Start again")
+  for button in ["Start again", "Erase and start again", "Take Moss home"] { second.click(button) }
+  expect text_of(first, "dialog").contains("Pepper's diary and map will be erased.")
+  first.click("Erase and start again")
+  for tab in [first, second] { expect text_of(tab, ".diary h2") == "Moss's diary" }
 }
 
 test "a saved game that can't be read leads back to the shelter" {

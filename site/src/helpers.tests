@@ -9,10 +9,19 @@ pub const storage_key = "dog-next-to-construction"
 // Opens the page on a saved game, so that the test knows which accidents will happen.
 pub fn open_game(rescue: Rescue, seed: u32, moves: List<Move> = []) -> BrowserTab {
   tab = open_blank_tab()
-  adoption = json.fill(`{"rescue": ?, "seed": ?, "moves": ?}`, rescue, seed, moves)
-  tab.store(:local, storage_key, "\{\"adoption\": {adoption}}")
+  tab.store(:local, storage_key, saved_text(rescue, seed, moves))
   tab.visit("/")
   tab
+}
+
+// Saves a game as another tab would while this one is frozen, so that it doesn't hear of it.
+pub fn save_unheard(tab: BrowserTab, rescue: Rescue, seed: u32, moves: List<Move>) {
+  tab.store(:local, storage_key, saved_text(rescue, seed, moves), is_heard: false)
+}
+
+fn saved_text(rescue: Rescue, seed: u32, moves: List<Move>) -> Text {
+  adoption = json.fill(`{"rescue": ?, "seed": ?, "moves": ?}`, rescue, seed, moves)
+  "\{\"adoption\": {adoption}}"
 }
 
 // Presses a button, and watches him until the page takes moves again.

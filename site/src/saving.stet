@@ -15,8 +15,29 @@ pub Saved is Json
 pub fn Saved.add_move(edit self, seen: Adoption, move: Move) -> Bool {
   claim result == (old @adoption == seen)
   claim if result { @adoption?.moves == seen.moves + [move] } else { identical(self, old self) }
+  claim if result {
+    @adoption?.rescue == seen.rescue and @adoption?.seed == seen.seed
+  }
 
   if @adoption != seen { return false }
   @adoption = Adoption { ..seen, moves: seen.moves + [move] }
   true
+}
+
+// Taking a dog home never replaces a game, which another tab may have begun unseen.
+pub fn Saved.adopt(edit self, rescue: Rescue, seed: u32) {
+  claim @adoption == (old @adoption else Adoption { rescue, seed, moves: [] })
+
+  if @adoption is none { @adoption = Adoption { rescue, seed } }
+}
+
+// Only the game that the player was asked about is erased, however far it has gone since.
+pub fn Saved.erase(edit self, rescue: Rescue, seed: u32) {
+  claim if old @adoption?.rescue == rescue and old @adoption?.seed == seed {
+    @adoption is none
+  } else {
+    identical(self, old self)
+  }
+
+  if @adoption is some(it) and (it.rescue, it.seed) == (rescue, seed) { @adoption = none }
 }

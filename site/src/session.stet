@@ -5,7 +5,7 @@ import ./game { Game, Move, replay }
 import ./noise { Noise }
 import ./props
 import ./rescue { Rescue }
-import ./saving { Adoption, Saved }
+import ./saving { Saved }
 import ./speaker { Speaker }
 import ./voice { voice_of }
 
@@ -29,7 +29,8 @@ pub live is_paused = pause.running
 
 pub fn adopt(rescue: Rescue) {
   @arranged = none
-  @saved.set(Saved { adoption: Adoption { rescue, seed: u32(Random.below(1_000_000_000)) } })
+  seed = u32(Random.below(1_000_000_000))
+  @saved.change(it => it.adopt(rescue, seed))
   pause(usual_pause)
 }
 
@@ -39,10 +40,13 @@ pub fn arrange(noise: Noise) { @arranged = props.nearest_practice(noise) }
 pub fn play(move: Move) {
   seen = @saved.value.adoption else return
   if @is_paused or @current?.allows(move) != true { return }
-  if not @saved.change(it => it.add_move(seen, move)) { return }
-
+  is_made = @saved.change(it => it.add_move(seen, move))
   after = @current else return
-  if @is_sound_on and after.fresh_entry() is some(entry) { Speaker.sound(voice_of(entry.noise)) }
+  if is_made and @is_sound_on and after.fresh_entry() is some(entry) {
+    Speaker.sound(voice_of(entry.noise))
+  }
+
+  // A move that's refused brings in another tab's game, which needs watching just as much.
   pause(if after.dog.is_warning() { pause_after_warning } else { usual_pause })
 }
 
@@ -56,7 +60,7 @@ action pause(time: Duration) {
 
 pub fn toggle_sound() { @is_sound_on = not @is_sound_on }
 
-pub fn start_over() { @saved.set(Saved {}) }
+pub fn start_over(rescue: Rescue, seed: u32) { @saved.change(it => it.erase(rescue, seed)) }
 
 // The game as it stood at the end of a day.
 pub fn look_back(day: Day) -> Game? {

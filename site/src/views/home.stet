@@ -21,15 +21,17 @@ pub view Home(game: Game) {
   action leave() {
     skip if running
 
+    // Another tab may begin a new game while the question is open.
+    (rescue, seed) = (game.dog.rescue, game.seed)
     title = "Start again at the shelter?"
-    detail = "{game.dog.rescue.title}'s diary and map will be erased."
+    detail = "{rescue.title}'s diary and map will be erased."
     if await dialog.confirm(
       title,
       detail: detail,
       accept: "Erase and start again",
       is_destructive: true,
     ) {
-      session.start_over()
+      session.start_over(rescue, seed)
     }
   }
 
