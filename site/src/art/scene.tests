@@ -1,4 +1,5 @@
 import test_tabs { css }
+import ../game { Move }
 import ../helpers { choose, open_game, press, text_of }
 import ./ripple_shape { ring }
 
@@ -30,4 +31,34 @@ test "an accident has ripples too" {
   press(tab, "End the day")
   expect text_of(tab, ".story").starts_with("The kettle whistles.")
   expect tab.attribute(css(".burst"), "transform") == "translate(828 170)"
+}
+
+test "a noise that's further off is drawn further from him" {
+  tab = open_game(:pepper, 1)
+  for (place, x) in [
+    ("Beside him", 632), ("Close by", 716), ("A room away", 828), ("Far off", 946),
+  ] {
+    tab.click(place)
+    press(tab, css(".moves button:first-child"))
+    expect tab.attribute(css(".burst"), "transform") == "translate({x} 290)"
+  }
+}
+
+test "the site shows the latest machine to have come" {
+  (day, working) = each((5, "generator"), (6, "saw"), (18, "pile_driver"))
+  tab = open_game(:pepper, 1, List.filled(day, Move.next_day))
+  expect tab.attribute(css(".scene .machine"), "data-machine") == working
+}
+
+// The other tests only read his classes, and it's the style sheet that turns those into a pose.
+test "a warning really lowers his head and tucks his tail" {
+  (head, tail) = (css(".scene .head"), css(".scene .tail"))
+  easy = open_game(:biscuit, 1)
+  (easy_head, easy_tail) = (easy.bounding_box(head), easy.bounding_box(tail))
+  easy.close()
+
+  // A page that opens on the warning has no movement to wait for.
+  warned = open_game(:biscuit, 1, [:practice(Noise(3, 5, 0))])
+  expect warned.bounding_box(head).y > easy_head.y + 5.0
+  expect warned.bounding_box(tail).width < easy_tail.width / 2.0
 }
