@@ -70,6 +70,16 @@ test "on a phone, taking a dog home starts at the top, and a second tap costs no
   expect not tab.is_disabled("End the day")
 }
 
+test "each new game has accidents of its own" {
+  tab = open_tab("/")
+  press(tab, "Take Moss home")
+  first = tab.stored(:local, storage_key) else panic("nothing was saved")
+  for button in ["Start again", "Erase and start again", "Take Moss home"] { press(tab, button) }
+  expect tab.stored(:local, storage_key) is some(second)
+    and second.contains("seed")
+    and second != first
+}
+
 test "the game goes on when the browser can't save it" {
   tab = open_game(:moss, 1)
   tab.set_storage_full(true)

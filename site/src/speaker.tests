@@ -1,5 +1,5 @@
 import test_tabs
-import ./helpers { choose, open_game, press }
+import ./helpers { choose, open_game, press, save_unheard }
 import ./noise { Noise }
 import ./voice { voice_of }
 
@@ -44,6 +44,14 @@ test "nothing sounds until sound is on, and then just what he hears"
   kettle = Noise(0, 1, 2)
   expect Speaker.sound.calls.map(call => call.args.voice)
     == [voice_of(Noise(3, 1, 3)), voice_of(kettle)]
+}
+
+test "a move that's refused makes no sound" with test_tabs, Speaker = SilentSpeaker {} {
+  tab = open_game(:pepper, 2)
+  tab.click("Sound")
+  save_unheard(tab, :pepper, 2, [:practice(Noise(0, 0, 3))])
+  press(tab, "Make the noise")
+  expect tab.is_visible("3 turns left") and Speaker.sound.calls.is_empty()
 }
 
 test "the real speaker plays in a browser" with test_tabs {

@@ -1,7 +1,7 @@
 import test_tabs { css }
 import ../game
 import ../helpers { choose, open_game, press, text_of }
-import ../owners
+import ../owners { Owner }
 
 with test_tabs
 
@@ -43,4 +43,21 @@ test "a whole game's diary leaves nothing out" {
   expect tab.texts(css(".diary .what")) == played.diary.map(entry => words.happening(entry))
   expect tab.count(css(".diary li:not(.unplanned)")) == moves.count(move => move is :practice(_))
   expect tab.texts(css(".diary .count")) == List.filled_by(played.diary.size, i => "{i + 1}")
+}
+
+test "every line is under its own date, with how he took it" {
+  moves = owners.moves_of(each(Owner.idle, Owner.reckless, Owner.careful), :biscuit, 5)
+  played = game.replay(:biscuit, 5, moves)
+  var expected = List<Text>()
+  for day in 0..=18 {
+    expected.push("{calendar.weekday(day)}, {calendar.date(day)}")
+    for entry in played.diary {
+      if entry.day == day {
+        expected.extend([words.happening(entry), words.verdict(entry.reaction)])
+      }
+    }
+  }
+
+  tab = open_game(:biscuit, 5, moves)
+  expect tab.texts(css(".diary :is(h4, .what, .verdict)")) == expected
 }

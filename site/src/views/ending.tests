@@ -33,6 +33,27 @@ test "a careful owner's dog sleeps through it, and the map can be leafed back to
   expect text_of(tab, ".ending label strong") == "March 1"
 }
 
+test "the ending goes by how he takes the pile driver" {
+  // The careful owner stops practicing after this many days, each of which is five moves.
+  (days, title, last_words) = each(
+    (12, "He wasn't ready", "more small steps toward deep, sudden noises."),
+    (13, "It was a hard morning", "might have done it."),
+    (15, "He held his nerve", "Six weeks ago he couldn't have."),
+    (16, "He wagged at the pile driver", "another of those games with treats."),
+    (18, "He slept through the pile driver", "He'll never know what you did."),
+  )
+  moves = owners.moves_of(:careful, :pepper, 3)[..5 * days] + List.filled(18 - days, Move.next_day)
+  tab = open_game(:pepper, 3, moves)
+  expect text_of(tab, ".ending h2") == title and text_of(tab, ".ending > p").ends_with(last_words)
+}
+
+test "sleeping, curious and watchful practices all count as calm" {
+  practices = [Noise(0, 0, 3), Noise(5, 0, 3), Noise(0, 4, 3)].map(noise => Move.practice(noise))
+  tab = open_game(:pepper, 1, practices + List.filled(18, Move.next_day))
+  expect tab.texts(css(".diary .verdict"))[..3] == ["Slept", "Curious", "Watchful"]
+  expect tab.texts(css(".ending dd"))[1..] == ["3", "0", "0"]
+}
+
 test "starting again asks first, and then leaves nothing of the last game" {
   tab = open_game(:pepper, 3, [:practice(Noise(0, 1, 2))])
   tab.click("Thunder tape")

@@ -1,5 +1,7 @@
 import test_tabs { BrowserTab, css }
+import ../game
 import ../helpers { choose, open_game, press, text_of }
+import ../owners
 
 with test_tabs
 
@@ -28,6 +30,51 @@ test "the map starts blank, and fills in around what he hears" {
   expect rings(tab, "1-1") == ["sleeps", "unknown", "unknown", "unknown"]
   expect text_of(tab, ".tally") == "3 of 144" and tab.count(css(".ring.mark-unknown")) == 139
   expect text_of(tab, ".forecast").ends_with("Rested, he'd sleep through it.")
+}
+
+test "halfway through a game, every ring shows its own noise's mark" {
+  moves = owners.moves_of(:careful, :moss, 7)[..42]
+  played = game.replay(:moss, 7, moves)
+  expect Mark.all.all(mark => chart.count_marked(played, mark) > 0)
+  tab = open_game(:moss, 7, moves)
+  for depth in 0..=5 {
+    for suddenness in 0..=5 {
+      marks = List.filled_by(4, i => chart.mark(played, Noise(depth, suddenness, 3 - i)))
+      expect rings(tab, "{depth}-{suddenness}") == marks.map(mark => "{mark.name}")
+    }
+  }
+}
+
+test "the forecast is for the noise that's set up, at its own distance" {
+  // He's watchful of the first, which takes his unease to 28 beside him and 10 far off.
+  tab = open_game(:moss, 1, [:practice(Noise(0, 0, 0)), :practice(Noise(3, 5, 0))])
+  expect text_of(tab, ".forecast") == "Oak drawer, slammed, beside him: It would upset him."
+  choose(tab, "Teapot lid", "Slid", "Beside him")
+  expect text_of(tab, ".forecast") == "Teapot lid, slid, beside him: Rested, he'd cope with it."
+  tab.click("Far off")
+  expect text_of(tab, ".forecast") == "Teapot lid, slid, far off: Rested, he'd sleep through it."
+}
+
+test "the legend and the axes say what the rings and their places mean" {
+  tab = open_game(:moss, 1)
+  expect Mark.all.map(mark => text_of(tab, ".legend li:has(.mark-{mark.name})"))
+    == ["Not known", "Sleeps through", "Copes", "Upset"]
+  expect text_of(tab, ".across") == "gradual | soft | brisk | abrupt | sharp | explosive"
+  expect text_of(tab, ".down") == "shrill | high | middling | low | deep | very deep"
+
+  // A label's baseline is 4 below the middle of its row.
+  (x, y) =
+    (number_in(tab, ".across:nth-of-type(9)", "x"), number_in(tab, ".down:nth-of-type(4)", "y"))
+  expect tab.attribute(css("[data-noise='1-4']"), "transform")
+    == "translate({x.to_fixed(0)} {(y - 4.0).to_fixed(0)})"
+  expect tab.count(css(".beyond")) == 4 and tab.count(css(".beyond[data-noise='4-4']")) == 1
+}
+
+test "a lesson's wash fades with each step from the noise" {
+  tab = open_game(:moss, 1, [:practice(Noise(0, 0, 0))])
+  strengths = ["36%", "27%", "18%", "9%"]
+  expect strengths.map(strength => tab.count(css(".wash[fill-opacity='{strength}']")))
+    == [1, 2, 3, 4]
 }
 
 test "comfort and fear wash over the same ripples, and a warning over none" {
