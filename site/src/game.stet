@@ -191,6 +191,10 @@ fn Game.start_next_day(edit self) {
 }
 
 pub fn replay(rescue: Rescue, seed: u32, moves: [Move]) -> Game {
+  // The page replays whatever is saved, so a panic here would leave it blank on every visit.
+  claim never panics
+  claim result.seed == seed and result.dog.rescue == rescue
+
   var game = Game(rescue, seed)
   for move in moves { game.play(move) }
   game
