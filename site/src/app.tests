@@ -121,6 +121,16 @@ test "two tabs play one game, and each shows the other's warning" {
   expect text_of(first, ".turns") == "2 turns left"
 }
 
+test "a press just after another tab's warning has come in can't push past it" {
+  first = open_game(:biscuit, 1)
+  second = open_tab("/")
+  for tab in [first, second] { choose(tab, "Oak drawer", "Slammed", "Beside him") }
+  second.focus("Make the noise")
+  first.click("Make the noise")
+  second.press("enter")
+  expect text_of(second, ".diary .verdict") == "Warning"
+}
+
 test "a tab that missed a warning shows it, and a double click there can't push past it" {
   tab = open_game(:biscuit, 1)
   choose(tab, "Oak drawer", "Slammed", "Beside him")
