@@ -25,13 +25,24 @@ var arranged: Noise? = none
 // The noise that's set up to be made next. After a reload, that's the one that was made last.
 pub live plan = @arranged else @current?.last_practice() else first_plan
 
-pub live is_paused = pause.running
+// The saved game, as it was when the player last had time to take it in.
+var watched = @saved.value
+
+// Moves are ignored for a moment after the game changes, whichever tab changed it. Otherwise a
+// double click could push past a warning that the player never had the time to see.
+pub live is_paused = @watched != @saved.value
+
+task give_time_to_watch {
+  restart on @saved.value
+
+  await sleep(if @current?.dog.is_warning() == true { pause_after_warning } else { usual_pause })
+  @watched = @saved.value
+}
 
 pub fn adopt(rescue: Rescue) {
   @arranged = none
   seed = u32(Random.below(1_000_000_000))
   @saved.change(it => it.adopt(rescue, seed))
-  pause(usual_pause)
 }
 
 // Sets up the next noise, or the nearest to it that the house can make.
@@ -41,21 +52,9 @@ pub fn play(move: Move) {
   seen = @saved.value.adoption else return
   if @is_paused or @current?.allows(move) != true { return }
   is_made = @saved.change(it => it.add_move(seen, move))
-  after = @current else return
-  if is_made and @is_sound_on and after.fresh_entry() is some(entry) {
+  if is_made and @is_sound_on and @current?.fresh_entry() is some(entry) {
     Speaker.sound(voice_of(entry.noise))
   }
-
-  // A move that's refused brings in another tab's game, which needs watching just as much.
-  pause(if after.dog.is_warning() { pause_after_warning } else { usual_pause })
-}
-
-// Moves are ignored during a pause. Otherwise a double click could push past a warning that the
-// player never had the time to see.
-action pause(time: Duration) {
-  restart if running
-
-  await sleep(time)
 }
 
 pub fn toggle_sound() { @is_sound_on = not @is_sound_on }
