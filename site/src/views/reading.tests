@@ -1,6 +1,6 @@
-import test_tabs { css }
+import test_tabs { css, wait }
 import ../game { Move }
-import ../helpers { open_game, signs, text_of }
+import ../helpers { choose, open_game, signs, text_of }
 import ../noise { Noise }
 
 with test_tabs
@@ -46,4 +46,15 @@ test "his dish has a heart when he gobbles, and is pushed aside when he won't lo
   expect eager.count(heart) == 1 and eager.count(pushed_dish) == 0
   frightened = open_game(:biscuit, 1, [slam, slam])
   expect frightened.count(heart) == 0 and frightened.count(pushed_dish) == 1
+}
+
+test "on a phone that's scrolled down toward the map, his warning comes into sight" {
+  tab = open_game(:biscuit, 1)
+  tab.resize(375, 600)
+  choose(tab, "Oak drawer", "Slammed", "Beside him")
+  tab.scroll_by(css(".moves"), 0.0, tab.bounding_box(css(".moves")).y - 20.0)
+  expect tab.bounding_box(css(".signs")).y < -100.0
+  tab.click("Make the noise")
+  wait(1s)
+  expect tab.bounding_box(css(".signs")).y >= 0.0
 }
