@@ -58,3 +58,27 @@ test "on a phone that's scrolled down toward the map, his warning comes into sig
   wait(1s)
   expect tab.bounding_box(css(".signs")).y >= 0.0
 }
+
+test "every bad sign is shown in the window, whatever its size and however far it's scrolled" {
+  set_time_limit(120s)
+  (width, height) = each((320, 480), (844, 340), (1280, 800))
+  tab = open_game(:biscuit, 1, [:next_day, :next_day])
+  tab.resize(width, height)
+  choose(tab, "Oak drawer", "Slammed", "Beside him")
+
+  // A warning, two panics and then the generator. A key works wherever its button has got to.
+  for (button, scrolled) in [
+    ("Make the noise", 0.0),
+    ("Push on anyway", 400.0),
+    ("Push on anyway", 5000.0),
+    ("End the day", 5000.0),
+  ] {
+    tab.focus(button)
+    for distance in [-5000.0, scrolled] { tab.scroll_by(css(".home"), 0.0, distance) }
+    tab.press("enter")
+    wait(2s)
+    reading = tab.bounding_box(css(".reading.troubled"))
+    expect reading.y > -1.0 and reading.y + reading.height < F64(height) + 1.0
+    expect not reading.overlaps(tab.bounding_box(css(".act")))
+  }
+}
