@@ -29,9 +29,18 @@ table appetite_words(appetite: Appetite) -> Str {
 }
 
 pub view Reading(game: Game) {
+  // The buttons can be pressed while he's scrolled out of sight, where a warning would warn nobody.
+  task show_each_bad_sign {
+    run while game.dog.is_warning() and not game.is_over()
+    restart on game.diary.size
+
+    await next_draw()
+    Window.scroll_into_view("reading")
+  }
+
   signs = signs_of(game.dog)
 
-  <div class="reading" class.troubled={game.dog.is_warning()} role="status">
+  <div id="reading" class="reading" class.troubled={game.dog.is_warning()} role="status">
     <p class="story">{narration.story(game)}</p>
     if not game.is_over() { <p class="advice">{narration.advice(game)}</p> }
     <ul class="signs">
