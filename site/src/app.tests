@@ -182,6 +182,15 @@ test "the page fits a phone, and the buttons hold still when he warns" {
   expect not tab.overflows_horizontally(css("html"))
 }
 
+test "in a short window, the choice that has the focus isn't hidden behind the buttons" {
+  tab = open_game(:moss, 1)
+  tab.resize(1280, 560)
+  tab.focus("Start again")
+  for _ in 0..3 { tab.press("tab") }
+  expect tab.is_focused("Far off")
+  expect not tab.bounding_box("Far off").overlaps(tab.bounding_box(css(".act")))
+}
+
 test "random clicking and reloading breaks nothing" {
   set_time_limit(120s)
   tab = open_game(:moss, 5, List.filled(each(0, 16), Move.next_day))
