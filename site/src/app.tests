@@ -191,6 +191,26 @@ test "in a short window, the choice that has the focus isn't hidden behind the b
   expect not tab.bounding_box("Far off").overlaps(tab.bounding_box(css(".act")))
 }
 
+test "every control that Tab reaches is in sight, in a window of any height" {
+  set_time_limit(120s)
+  tab = open_game(:moss, 1)
+  width = each(375, 1280)
+  for height in 360..=720 by 60 {
+    tab.resize(width, height)
+    tab.focus(css("h1"))
+
+    // The three options and the three rows of choices come before the buttons.
+    for _ in 0..6 {
+      tab.press("tab")
+      focused = tab.bounding_box(css(":focus"))
+      expect focused.y > -1.0 and focused.y + focused.height < tab.bounding_box(css(".act")).y + 1.0
+    }
+
+    tab.press("tab")
+    expect tab.is_focused("Make the noise")
+  }
+}
+
 test "random clicking and reloading breaks nothing" {
   set_time_limit(120s)
   tab = open_game(:moss, 5, List.filled(each(0, 16), Move.next_day))
