@@ -164,6 +164,18 @@ test "a question about erasing one game can't erase the next" {
   for tab in [first, second] { expect text_of(tab, ".diary h2") == "Moss's diary" }
 }
 
+test "a question about erasing one game doesn't come back over the next" {
+  first = open_game(:pepper, 1)
+  second = open_tab("/")
+  first.click("Start again")
+  for button in ["Start again", "Erase and start again"] { second.click(button) }
+  first.press("escape")
+  press(first, "Take Moss home")
+  expect text_of(first, "dialog") == ""
+  first.click("Start again")
+  expect text_of(first, "dialog").contains("Moss's diary and map will be erased.")
+}
+
 test "a saved game that can't be read leads back to the shelter" {
   tab = open_tab("/")
   tab.store(:local, storage_key, `{"adoption": {"rescue": "wolf"}}`)
