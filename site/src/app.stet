@@ -17,5 +17,6 @@ view Page() {
     } else {
       <Shelter on.adopt={session.adopt(value)}/>
     }
+    <dialog.ConfirmDialog/>
   </div>
 }

@@ -83,6 +83,5 @@ pub view Home(game: Game) {
     if @is_guide_open {
       <Guide rescue={game.dog.rescue} on.close={@is_guide_open = false}/>
     }
-    <dialog.ConfirmDialog/>
   </div>
 }
