@@ -1,6 +1,6 @@
 import test_tabs { css }
 import ../game { Move }
-import ../helpers { open_game, press, text_of }
+import ../helpers { open_game, press, signs, text_of }
 import ../noise { Noise }
 import ../owners
 
@@ -45,6 +45,20 @@ test "the ending goes by how he takes the pile driver" {
   moves = owners.moves_of(:careful, :pepper, 3)[..5 * days] + List.filled(18 - days, Move.next_day)
   tab = open_game(:pepper, 3, moves)
   expect text_of(tab, ".ending h2") == title and text_of(tab, ".ending > p").ends_with(last_words)
+}
+
+// A careful owner stops after some days, and crams thunder tapes into the last Saturday.
+fn crammed(careful_days: Int, tapes: Int) -> List<Move> {
+  owners.moves_of(:careful, :pepper, 3)[..5 * careful_days]
+    + List.filled(17 - careful_days, Move.next_day)
+    + List.filled(tapes, Move.practice(Noise(5, 3, 0)))
+    + [Move.next_day]
+}
+
+test "an owner who wore him out with deep noises isn't told that he needed more of them" {
+  tab = open_game(:pepper, 3, crammed(16, 4))
+  expect signs(tab)[..2] == ["Out to the sides", "Tucked, trembling"]
+  expect not text_of(tab, ".ending > p").contains("deep, sudden noises")
 }
 
 test "sleeping, curious and watchful practices all count as calm" {
