@@ -61,6 +61,17 @@ test "an owner who wore him out with deep noises isn't told that he needed more 
   expect not text_of(tab, ".ending > p").contains("deep, sudden noises")
 }
 
+test "a bad ending blames his stress if he'd have coped rested, and too little practice if not" {
+  moves = crammed(each(14, 15, 16), each(0, 2, 3))
+  saturday = game.replay_through(:pepper, 3, moves, 17)
+  would_cope_rested = saturday.dog.would_react_rested(Noise(5, 5, 1)).is_calm()
+  tab = open_game(:pepper, 3, moves)
+  is_upset = signs(tab)[1].starts_with("Tucked")
+  last_words = text_of(tab, ".ending > p")
+  expect last_words.contains("deep, sudden noises") == (is_upset and not would_cope_rested)
+  expect last_words.contains("stress") == (is_upset and would_cope_rested)
+}
+
 test "sleeping, curious and watchful practices all count as calm" {
   practices = [Noise(0, 0, 3), Noise(5, 0, 3), Noise(0, 4, 3)].map(noise => Move.practice(noise))
   tab = open_game(:pepper, 1, practices + List.filled(18, Move.next_day))
