@@ -3,6 +3,7 @@ import ../calendar { Day, last_day }
 import ../chart
 import ../game { Game }
 import ../reaction { Reaction }
+import ../signs { Ears, signs_of }
 
 table headline(reaction: Reaction) -> Str {
   :asleep   => "He slept through the pile driver"
@@ -12,12 +13,15 @@ table headline(reaction: Reaction) -> Str {
   :panic    => "He wasn't ready"
 }
 
-table epilogue(reaction: Reaction) -> Str {
-  :asleep   => "The cups are walking along the shelf, and he's snoring. He'll never know what you did."
-  :curious  => "He looks at the wall, then at you, in case this is another of those games with treats."
-  :watchful => "He doesn't like it, but he stays in his bed and gets through it. Six weeks ago he couldn't have."
-  :warning  => "You take him to the park until it stops. A few more deep, sudden noises might have done it."
-  :panic    => "You sit on the floor with him until it stops. He needed more small steps toward deep, sudden noises."
+// His ears tell a noise that was too much for him from one that he'd have coped with rested.
+table epilogue(reaction: Reaction, ears: Ears) -> Str {
+  :asleep   | _              => "The cups are walking along the shelf, and he's snoring. He'll never know what you did."
+  :curious  | _              => "He looks at the wall, then at you, in case this is another of those games with treats."
+  :watchful | _              => "He doesn't like it, but he stays in his bed and gets through it. Six weeks ago he couldn't have."
+  :warning  | :back or :flat => "You take him to the park until it stops. A few more deep, sudden noises might have done it."
+  :warning  | _              => "You take him to the park until it stops. He'd have coped, but for the stress he was carrying."
+  :panic    | :back or :flat => "You sit on the floor with him until it stops. He needed more small steps toward deep, sudden noises."
+  :panic    | _              => "You sit on the floor with him until it stops. He'd have coped, but for the stress he was carrying."
 }
 
 // The map shows the end of the day that's being looked back at.
@@ -27,7 +31,7 @@ pub view Ending(game: Game, edit looked_at: Day, on.leave) {
 
   <section class="ending" aria-label="How it ended">
     <h2 tabindex="-1" autofocus>{headline(reaction)}</h2>
-    <p>{epilogue(reaction)}</p>
+    <p>{epilogue(reaction, signs_of(game.dog).ears)}</p>
     <dl>
       <Figure title="Noises he can sleep through" count={chart.count_marked(game, :sleeps)}/>
       <Figure title="Calm practices" count={practices.count(entry => entry.reaction.is_calm())}/>
