@@ -32,6 +32,15 @@ test "after a warning, the advice blames the noise or the stress, as his ears do
     == "His ears say that it's less the noise than the stress he's carrying. Let him settle."
 }
 
+test "a stress of 3 isn't said to matter more than an unease of 58" {
+  before = replay(:pepper, 1, [:practice(Noise(5, 0, 3))])
+  scrape = Noise(0, 1, 0)
+  expect before.dog.stress == 3 and before.dog.unease(scrape) == 58
+  var after = copy before
+  after.play(:practice(scrape))
+  expect after.dog.is_warning() and not advice(after).contains("less the noise")
+}
+
 test "each calm reaction has its own advice" {
   expect advice_after([]).starts_with("Begin with something gentle")
   expect advice_after([hum]).starts_with("That one's easy now")
