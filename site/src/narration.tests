@@ -1,5 +1,6 @@
 import ./game { Move, replay }
-import ./noise { Noise }
+import ./noise { Noise, every_noise }
+import ./rescue { Rescue }
 
 // A rested Biscuit sleeps through the hum, is curious about the tinkle, and so on up to the slam.
 const hum = Move.practice(Noise(0, 0, 3))
@@ -39,6 +40,22 @@ test "a stress of 3 isn't said to matter more than an unease of 58" {
   var after = copy before
   after.play(:practice(scrape))
   expect after.dog.is_warning() and not advice(after).contains("less the noise")
+}
+
+test "after any warning in practice, the advice says whether he'd have managed it rested" (
+  rescue: Rescue,
+  earlier: Noise,
+) {
+  before = replay(rescue, 1, [:practice(earlier)])
+  for noise in every_noise() {
+    if not before.allows(:practice(noise)) { continue }
+    var after = copy before
+    after.play(:practice(noise))
+    if after.diary.last()?.reaction != :warning { continue }
+    would_manage = before.dog.would_react_rested(noise).is_calm()
+    expect advice(after).contains("he'd manage it rested") == would_manage
+    expect advice(after).contains("too big a step") == not would_manage
+  }
 }
 
 test "each calm reaction has its own advice" {
