@@ -43,7 +43,7 @@ test "settling lifts the warning, but the stress that's left spoils an easy nois
   choose(tab, "Teapot lid", "Set down", "Far off")
   press(tab, "Make the noise")
   expect signs(tab) == ["Pricked up", "Tucked under", "Won't look at it"]
-  expect text_of(tab, ".advice").contains("less the noise than the stress")
+  expect text_of(tab, ".advice").contains("his stress tipped him over")
   press(tab, "Let him settle")
   expect text_of(tab, ".story") == "Biscuit has a quiet while with something to chew."
   expect tab.is_visible("Make the noise") and not tab.is_visible("Push on anyway")

@@ -94,7 +94,7 @@ fn wording(chosen: Advice) -> Text {
     :too_big_a_step =>
       "His ears say that the noise is too big a step. Let him settle, then try a gentler one."
     :too_much_stress =>
-      "His ears say that it's less the noise than the stress he's carrying. Let him settle."
+      "His ears say that he'd manage it rested, but his stress tipped him over. Let him settle."
     :off_his_food =>
       "He's off his food, so he's carrying stress, and any noise will seem worse than it is."
     :rest_before(machine) =>

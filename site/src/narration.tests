@@ -30,7 +30,7 @@ test "after a warning, the advice blames the noise or the stress, as his ears do
   expect advice_after([slam])
     == "His ears say that the noise is too big a step. Let him settle, then try a gentler one."
   expect advice_after([slam, :settle, clash])
-    == "His ears say that it's less the noise than the stress he's carrying. Let him settle."
+    == "His ears say that he'd manage it rested, but his stress tipped him over. Let him settle."
 }
 
 test "a stress of 3 isn't said to matter more than an unease of 58" {
@@ -39,7 +39,8 @@ test "a stress of 3 isn't said to matter more than an unease of 58" {
   expect before.dog.stress == 3 and before.dog.unease(scrape) == 58
   var after = copy before
   after.play(:practice(scrape))
-  expect after.dog.is_warning() and not advice(after).contains("less the noise")
+  expect advice(after)
+    == "His ears say that he'd manage it rested, but his stress tipped him over. Let him settle."
 }
 
 test "after any warning in practice, the advice says whether he'd have managed it rested" (
