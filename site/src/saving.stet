@@ -7,8 +7,22 @@ import ./rescue { Rescue }
 pub data Adoption { rescue: Rescue, seed: u32, moves: List<Move> = [] }
 pub Adoption is Json
 
-pub data Saved { adoption: Adoption? = none }
+pub type Saved { pub readonly adoption: Adoption? = none }
+  // Nothing but erasing ever loses a game, or any of its moves.
+  claim every method except [erase] { keeps_the_game(old self, self) }
+
 pub Saved is Json
+
+spec fn keeps_the_game(before: Saved, after: Saved) -> Bool {
+  if before.adoption is some(was) {
+    after.adoption is some(now)
+      and (now.rescue, now.seed) == (was.rescue, was.seed)
+      and now.moves.size >= was.moves.size
+      and now.moves[..was.moves.size] == was.moves
+  }
+}
+
+pub fn Saved.new() -> Saved { Saved {} }
 
 // A move only counts in the game that the player was looking at. Another tab may have gone on from
 // there, to a warning that this one hasn't shown yet.
