@@ -23,7 +23,7 @@
 .bed-back { fill: color-mix(in srgb, var(--bed) 80%, black); }
 .cushion { fill: color-mix(in srgb, var(--bed) 45%, white); }
 
-.head, .chest, .ear, .inner-ear, .tail, .tucked-tail, .brow {
+.head, .chest, .ear, .inner-ear, .tail, .brow {
   transition: transform 0.45s cubic-bezier(0.3, 1.3, 0.5, 1), opacity 0.3s;
 }
 
@@ -65,9 +65,9 @@
 .tail-wagging .tail { transform: translate(104px, -66px) rotate(16deg); }
 .tail-wagging .swing { animation: wag 0.22s ease-in-out infinite alternate; }
 .tail-stiff .tail { transform: translate(104px, -64px) rotate(64deg) scale(0.8, 1.05); }
-.tucked-tail { opacity: 0; }
+.tucked-tail { visibility: hidden; }
 :is(.tail-tucked, .tail-trembling) .tail { transform: translate(100px, -52px) rotate(190deg) scale(0.3); }
-:is(.tail-tucked, .tail-trembling) .tucked-tail { opacity: 1; }
+:is(.tail-tucked, .tail-trembling) .tucked-tail { visibility: visible; }
 
 .snore { fill: none; stroke: var(--asleep); stroke-width: 2.2; animation: snore 3s ease-in-out infinite backwards; }
 

@@ -62,6 +62,11 @@ test "the legend and the axes say what the rings and their places mean" {
   expect text_of(tab, ".across") == "gradual | soft | brisk | abrupt | sharp | explosive"
   expect text_of(tab, ".down") == "shrill | high | middling | low | deep | very deep"
 
+  // Deep noises are at the bottom, and sudden ones on the right.
+  expect number_in(tab, ".down:nth-of-type(2)", "y") < number_in(tab, ".down:nth-of-type(12)", "y")
+  expect number_in(tab, ".across:first-of-type", "x")
+    < number_in(tab, ".across:nth-of-type(11)", "x")
+
   // A label's baseline is 4 below the middle of its row.
   (x, y) =
     (number_in(tab, ".across:nth-of-type(9)", "x"), number_in(tab, ".down:nth-of-type(4)", "y"))
