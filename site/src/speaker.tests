@@ -55,7 +55,6 @@ test "a move that's refused makes no sound" with test_tabs, Speaker = SilentSpea
 }
 
 test "the real speaker plays in a browser" with test_tabs {
-  test_tabs.browser_only()
   tab = open_game(:pepper, 2)
   tab.click("Sound")
   press(tab, "Make the noise")
