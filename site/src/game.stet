@@ -202,6 +202,8 @@ pub fn replay(rescue: Rescue, seed: u32, moves: [Move]) -> Game {
 
 // Replays the moves up to the end of a day.
 pub fn replay_through(rescue: Rescue, seed: u32, moves: [Move], day: Day) -> Game {
+  claim never panics
+
   var game = Game(rescue, seed)
   for move in moves {
     if move == :next_day and game.day == day { break }
