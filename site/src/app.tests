@@ -176,6 +176,15 @@ test "a question about erasing one game doesn't come back over the next" {
   expect text_of(first, "dialog").contains("Moss's diary and map will be erased.")
 }
 
+test "a game that was saved by the first version still opens" {
+  tab = open_tab("/")
+  moves = `[{"practice":{"depth":3,"suddenness":5,"distance":0}},"settle","next_day"]`
+  tab.store(:local, storage_key, `{"adoption":{"rescue":"pepper","seed":2,"moves":` + moves + "}}")
+  tab.reload()
+  expect text_of(tab, ".today") == "Wednesday, March 3"
+  expect text_of(tab, ".diary .what") == "Oak drawer, slammed, beside him | The kettle whistles"
+}
+
 test "a saved game that can't be read leads back to the shelter" {
   tab = open_tab("/")
   tab.store(:local, storage_key, `{"adoption": {"rescue": "wolf"}}`)
