@@ -10,7 +10,8 @@ with Speaker = WebSpeaker {}
 // A game is only erased once the player has said yes.
 claim before saving.Saved.erase(_, _, _) { dialog.confirm returned true }
 
-// There's no other way to write over it, and no blank `Saved` to put in its place.
+// Only these three write to the browser's storage, and they can't make a blank `Saved` to put
+// there.
 claim never uses Storage.set except [session.adopt, session.play, session.start_over]
 claim never uses saving.Saved.new except [session.saved]
 
