@@ -35,6 +35,15 @@ test "he warns first, and only pushing on is too much" {
     == "Noises like that one will frighten him more now. Let him settle before anything else."
 }
 
+test "the advice doesn't blame the player for the stone saw" {
+  tab = open_game(:pepper, 1, List.filled(5, Move.next_day))
+  press(tab, "End the day")
+  expect text_of(tab, ".story").starts_with("The stone saw starts up.")
+  expect signs(tab)[..2] == ["Pulled back", "Tucked under"]
+  expect text_of(tab, ".advice")
+    == "His ears say that he wasn't ready for that noise, even rested. Let him settle."
+}
+
 test "settling lifts the warning, but the stress that's left spoils an easy noise" {
   slam = Noise(3, 5, 0)
   tab = open_game(:biscuit, 1, [:settle, :practice(slam), :practice(slam), :next_day])
