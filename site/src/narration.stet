@@ -54,6 +54,9 @@ fn choose_advice(game: Game) -> Advice {
       == if reaction_to(response.unease).is_calm() { :too_much_stress } else { :too_big_a_step }
   }
 
+  // The player is only ever blamed for a noise that was made in practice.
+  claim if result == :too_big_a_step { game.diary.last()?.source == :practice }
+
   // The player is never told to use a turn that isn't there, or to stop while there are some.
   claim (result is :day_is_done | :fear_has_spread(false)) == (game.turns_left == 0)
 

@@ -59,6 +59,33 @@ test "after any warning in practice, the advice says whether he'd have managed i
   }
 }
 
+// Nobody chose the morning's noise, whatever was done the day before.
+test "after a warning from a machine or an accident, the advice speaks of no step" {
+  var kinds_seen = Set<(Bool, Bool)>()
+  for rescue in Rescue.all {
+    for seed in 0..12 {
+      var game = Game(rescue, u32(seed))
+      while game.day < 17 {
+        for _ in 0..seed % 4 { game.play(slam) }
+        last_night = game.dog
+        game.play(:next_day)
+        entry = game.fresh_entry() else continue
+        if entry.reaction != :warning { continue }
+        would_manage = last_night.would_react_rested(entry.noise).is_calm()
+        said = advice(game)
+        expect not said.contains("step") and not said.contains("gentler")
+        expect said.contains("Let him settle.")
+        expect said.contains("he'd manage it rested") == would_manage
+        expect said.contains("wasn't ready for that noise, even rested") == not would_manage
+        kinds_seen.add((entry.source is :machine(_), would_manage))
+      }
+    }
+  }
+
+  // Machines and accidents have each warned him both ways.
+  expect kinds_seen.size == 4
+}
+
 test "each calm reaction has its own advice" {
   expect advice_after([]).starts_with("Begin with something gentle")
   expect advice_after([hum]).starts_with("That one's easy now")
