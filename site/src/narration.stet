@@ -25,6 +25,7 @@ type Advice =
   | fear_has_spread(has_turns: Bool)
   | day_is_done
   | too_big_a_step
+  | was_not_ready
   | too_much_stress
   | off_his_food
   | rest_before(Machine)
@@ -43,15 +44,24 @@ fn choose_advice(game: Game) -> Advice {
 
   // While he's warning, the advice is always to stop.
   claim if game.dog.is_warning() {
-    result is :fear_has_spread(_) | :too_big_a_step | :too_much_stress | :day_is_done
+    result is :fear_has_spread(_)
+      | :too_big_a_step
+      | :was_not_ready
+      | :too_much_stress
+      | :day_is_done
   }
 
   // A warning is blamed on the noise only if that would have upset him rested.
   claim if game.dog.showing is some(response)
       and response.reaction == :warning
       and game.turns_left > 0 {
-    result
-      == if reaction_to(response.unease).is_calm() { :too_much_stress } else { :too_big_a_step }
+    if reaction_to(response.unease).is_calm() {
+      result == :too_much_stress
+    } else if game.diary.last()?.source == :practice {
+      result == :too_big_a_step
+    } else {
+      result == :was_not_ready
+    }
   }
 
   // The player is only ever blamed for a noise that was made in practice.
@@ -64,7 +74,8 @@ fn choose_advice(game: Game) -> Advice {
   if signs.reaction == :panic { return :fear_has_spread(game.turns_left > 0) }
   if game.turns_left == 0 { return :day_is_done }
   if game.dog.is_warning() {
-    return if signs.ears is :back | :flat { :too_big_a_step } else { :too_much_stress }
+    if signs.ears is not :back | :flat { return :too_much_stress }
+    return if game.fresh_entry()?.source == :practice { :too_big_a_step } else { :was_not_ready }
   }
 
   if signs.appetite is :leaves_it | :turns_away { return :off_his_food }
@@ -96,6 +107,8 @@ fn wording(chosen: Advice) -> Text {
     :day_is_done => "That's all for today. A night's sleep will take half of his stress away."
     :too_big_a_step =>
       "His ears say that the noise is too big a step. Let him settle, then try a gentler one."
+    :was_not_ready =>
+      "His ears say that he wasn't ready for that noise, even rested. Let him settle."
     :too_much_stress =>
       "His ears say that he'd manage it rested, but his stress tipped him over. Let him settle."
     :off_his_food =>
