@@ -20,7 +20,7 @@ view Page() {
     if session.current is some(game) {
       <Home game={game}/>
     } else {
-      <Shelter on.adopt={session.adopt(value)}/>
+      <Shelter refusal={session.refusal} on.adopt={session.adopt(value)}/>
     }
     <dialog.ConfirmDialog/>
   </div>

@@ -1,7 +1,8 @@
 import test_tabs { css, open_tab, wait }
 import ./game { Move }
-import ./helpers { choose, open_game, press, save_unheard, signs, storage_key, text_of }
+import ./helpers { choose, open_game, open_saved, press, save_unheard, signs, storage_key, text_of }
 import ./noise { Noise }
+import ./saving { rules_mark }
 
 with test_tabs
 
@@ -185,11 +186,10 @@ test "a question about erasing one game doesn't come back over the next" {
   expect text_of(first, "dialog").contains("Moss's diary and map will be erased.")
 }
 
-test "a game that was saved by the first version still opens" {
-  tab = open_tab("/")
+test "a save that's written out in full opens with its diary" {
   moves = `[{"practice":{"depth":3,"suddenness":5,"distance":0}},"settle","next_day"]`
-  tab.store(:local, storage_key, `{"adoption":{"rescue":"pepper","seed":2,"moves":` + moves + "}}")
-  tab.reload()
+  rest = `"rescue":"pepper","seed":2,"moves":` + moves
+  tab = open_saved(`{"adoption":{"rules":"` + rules_mark + `",` + rest + "}}")
   expect text_of(tab, ".today") == "Wednesday, March 3"
   expect text_of(tab, ".diary .what") == "Oak drawer, slammed, beside him | The kettle whistles"
 }

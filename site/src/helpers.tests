@@ -3,13 +3,18 @@ import json
 import test_tabs { BrowserTab, css, open_blank_tab, wait }
 import ./game { Move }
 import ./rescue { Rescue }
+import ./saving { rules_mark }
 
 pub const storage_key = "dog-next-to-construction"
 
 // Opens the page on a saved game, so that the test knows which accidents will happen.
 pub fn open_game(rescue: Rescue, seed: u32, moves: List<Move> = []) -> BrowserTab {
-  tab = open_blank_tab()
-  tab.store(:local, storage_key, saved_text(rescue, seed, moves))
+  open_saved(saved_text(rescue, seed, moves))
+}
+
+pub fn open_saved(text: Str, browser: Str = "tab") -> BrowserTab {
+  tab = open_blank_tab(browser: browser)
+  tab.store(:local, storage_key, text)
   tab.visit("/")
   tab
 }
@@ -20,7 +25,8 @@ pub fn save_unheard(tab: BrowserTab, rescue: Rescue, seed: u32, moves: List<Move
 }
 
 fn saved_text(rescue: Rescue, seed: u32, moves: List<Move>) -> Text {
-  adoption = json.fill(`{"rescue": ?, "seed": ?, "moves": ?}`, rescue, seed, moves)
+  adoption =
+    json.fill(`{"rescue": ?, "seed": ?, "moves": ?, "rules": ?}`, rescue, seed, moves, rules_mark)
   "\{\"adoption\": {adoption}}"
 }
 

@@ -1,6 +1,5 @@
 // A plain version of the whole game, which shares no rule and no number with the real one. Many
-// claims take their numbers from the code, so this is what notices when one is changed. That
-// matters, since a saved game is replayed by whatever the numbers are now.
+// claims take their numbers from the code, so this is what notices when one is changed.
 import ./chart { Mark }
 import ./game { Entry, Game, Move }
 import ./mornings { Source, morning_sound }

@@ -4,18 +4,31 @@ import json { Json }
 import ./game { Move }
 import ./rescue { Rescue }
 
-pub data Adoption { rescue: Rescue, seed: u32, moves: List<Move> = [] }
+// Stands for today's rules. When they change, fingerprint.tests fails and says what to write here.
+pub const rules_mark = "b81890b11c853def"
+
+// The first saves didn't say which rules they were played under.
+pub data Adoption { rescue: Rescue, seed: u32, moves: List<Move> = [], rules: Text? = none }
 pub Adoption is Json
 
-pub type Saved { pub readonly adoption: Adoption? = none }
-  // Nothing but erasing ever loses a game, or any of its moves.
+// The adoption is private, so that no other file can replay one from other rules.
+pub type Saved { adoption: Adoption? = none }
+  // Nothing but erasing ever loses a game that opens, or any of its moves.
   claim every method except [erase] { keeps_the_game(old self, self) }
+
+  // A save that isn't opened is left as it is until a dog is taken home.
+  claim every method except [adopt] {
+    if (old self).game() is none { identical(self, old self) }
+  }
 
 pub Saved is Json
 
+// Why a save isn't opened.
+pub type Refusal = other_rules
+
 spec fn keeps_the_game(before: Saved, after: Saved) -> Bool {
-  if before.adoption is some(was) {
-    after.adoption is some(now)
+  if before.game() is some(was) {
+    after.game() is some(now)
       and (now.rescue, now.seed) == (was.rescue, was.seed)
       and now.moves.size >= was.moves.size
       and now.moves[..was.moves.size] == was.moves
@@ -24,34 +37,46 @@ spec fn keeps_the_game(before: Saved, after: Saved) -> Bool {
 
 pub fn Saved.new() -> Saved { Saved {} }
 
+// The game to open. Other rules would tell another story from the same moves.
+pub fn Saved.game(self) -> Adoption? {
+  claim result == if @adoption?.rules == rules_mark { @adoption } else { none }
+
+  if @refusal() is none { @adoption } else { none }
+}
+
+pub fn Saved.refusal(self) -> Refusal? {
+  if @adoption is some(it) and it.rules != rules_mark { :other_rules } else { none }
+}
+
 // A move only counts in the game that the player was looking at. Another tab may have gone on from
 // there, to a warning that this one hasn't shown yet.
 pub fn Saved.add_move(edit self, seen: Adoption, move: Move) -> Bool {
-  claim result == (old @adoption == seen)
-  claim if result { @adoption?.moves == seen.moves + [move] } else { identical(self, old self) }
+  claim result == (old @game() == seen)
+  claim if result { @game()?.moves == seen.moves + [move] } else { identical(self, old self) }
   claim if result {
-    @adoption?.rescue == seen.rescue and @adoption?.seed == seen.seed
+    @game()?.rescue == seen.rescue and @game()?.seed == seen.seed
   }
 
-  if @adoption != seen { return false }
+  if @game() != seen { return false }
   @adoption = Adoption { ..seen, moves: seen.moves + [move] }
   true
 }
 
-// Taking a dog home never replaces a game, which another tab may have begun unseen.
+// Taking a dog home never replaces a game that opens, which another tab may have begun unseen.
 pub fn Saved.adopt(edit self, rescue: Rescue, seed: u32) {
-  claim @adoption == (old @adoption else Adoption { rescue, seed, moves: [] })
+  claim @game() == (old @game() else Adoption { rescue, seed, moves: [], rules: rules_mark })
+  claim @refusal() is none
 
-  if @adoption is none { @adoption = Adoption { rescue, seed } }
+  if @game() is none { @adoption = Adoption { rescue, seed, rules: rules_mark } }
 }
 
 // Only the game that the player was asked about is erased, however far it has gone since.
 pub fn Saved.erase(edit self, rescue: Rescue, seed: u32) {
-  claim if old @adoption?.rescue == rescue and old @adoption?.seed == seed {
-    @adoption is none
+  claim if old @game()?.rescue == rescue and old @game()?.seed == seed {
+    @game() is none and @refusal() is none
   } else {
     identical(self, old self)
   }
 
-  if @adoption is some(it) and (it.rescue, it.seed) == (rescue, seed) { @adoption = none }
+  if @game() is some(it) and (it.rescue, it.seed) == (rescue, seed) { @adoption = none }
 }

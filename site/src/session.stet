@@ -15,7 +15,10 @@ const first_plan = Noise(2, 0, 3)
 
 live saved = storage.slot("dog-next-to-construction", Saved())
 
-pub live current: Game? = @saved.value.adoption.map(it => replay(it.rescue, it.seed, it.moves))
+pub live current: Game? = @saved.value.game().map(it => replay(it.rescue, it.seed, it.moves))
+
+// Why the shelter is showing although something is saved.
+pub live refusal = @saved.value.refusal()
 
 // Sound starts off on every visit, since there may be a real dog in the room.
 pub var is_sound_on = false
@@ -49,7 +52,7 @@ pub fn adopt(rescue: Rescue) {
 pub fn arrange(noise: Noise) { @arranged = props.nearest_practice(noise) }
 
 pub fn play(move: Move) {
-  seen = @saved.value.adoption else return
+  seen = @saved.value.game() else return
   if @is_paused or @current?.allows(move) != true { return }
   is_made = @saved.change(it => it.add_move(seen, move))
   if is_made and @is_sound_on and @current?.fresh_entry() is some(entry) {
@@ -63,6 +66,6 @@ pub fn start_over(rescue: Rescue, seed: u32) { @saved.change(it => it.erase(resc
 
 // The game as it stood at the end of a day.
 pub fn look_back(day: Day) -> Game? {
-  adoption = try @saved.value.adoption
+  adoption = try @saved.value.game()
   game.replay_through(adoption.rescue, adoption.seed, adoption.moves, day)
 }

@@ -12,6 +12,15 @@ header { display: grid; gap: 0.6rem; max-width: 44rem; margin: auto; text-align:
 h1 { font-size: clamp(2rem, 5vw, 3rem); line-height: 1.1; margin-bottom: 0.5rem; outline: none; }
 header p { font-size: 1.1rem; text-wrap: balance; }
 
+header .refusal {
+  margin-top: 0.5rem;
+  padding: 0.6rem 1rem;
+  border: 2px solid var(--site);
+  border-radius: var(--radius);
+  background: var(--paper);
+  font-size: 1rem;
+}
+
 ul {
   display: grid;
   grid-template-columns: repeat(auto-fit, minmax(14rem, 1fr));

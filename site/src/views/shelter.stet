@@ -1,6 +1,7 @@
 // The first screen, where the player chooses a dog.
 import ../art/dog_art { DogArt }
 import ../rescue { Rescue }
+import ../saving { Refusal }
 import ../signs { Signs }
 
 table story(rescue: Rescue) -> Str {
@@ -15,7 +16,11 @@ table portrait(rescue: Rescue) -> Signs {
   :moss    => Signs { ears: :pricked, tail: :resting, appetite: :eager, reaction: none }
 }
 
-pub view Shelter(on.adopt: Rescue) {
+table explanation(refusal: Refusal) -> Str {
+  :other_rules => "Your saved game was played under different rules, so it can't be opened."
+}
+
+pub view Shelter(refusal: Refusal?, on.adopt: Rescue) {
   <main class="shelter">
     <header>
       <h1 tabindex="-1" autofocus>"The Dog Next to Construction"</h1>
@@ -26,6 +31,11 @@ pub view Shelter(on.adopt: Rescue) {
       <p>
         "You have some pot lids, some drawers and a few recordings. Start small, and watch him closely."
       </p>
+      if refusal is some(reason) {
+        <p class="refusal" role="status">
+          "{explanation(reason)} Taking a dog home will replace it."
+        </p>
+      }
     </header>
     <ul aria-label="Dogs at the shelter">
       for rescue in Rescue.all {

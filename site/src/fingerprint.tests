@@ -1,0 +1,74 @@
+// A saved game is replayed by whatever the rules are now, so it may only be opened if they're still
+// the ones that it was played under. Their mark is a fingerprint of their answers, and so the only
+// way to get this test to pass after changing one is to change the mark.
+//
+// Changing what's asked here changes the mark too, and closes every saved game. So this shares no
+// helper with other tests, and a new question is best added along with a new rule.
+import codec
+import sha256
+import ./calendar
+import ./chart
+import ./game { Game, Move }
+import ./mornings { morning_sound }
+import ./noise { Noise, every_noise }
+import ./props
+import ./reaction { Reaction, reaction_to }
+import ./rescue { Rescue }
+import ./saving
+import ./signs { signs_of }
+
+test "if the rules have changed, saving.rules_mark has to change to their new fingerprint" {
+  var answers = table_answers()
+  for rescue in Rescue.all {
+    for seed in 0..12 { answers += game_answers(rescue, u32(seed)) }
+  }
+
+  expect saving.rules_mark == codec.hex(sha256.sha256(answers.join(" "))[..8])
+}
+
+// These reach the numbers that a few games could miss.
+fn table_answers() -> List<Text> {
+  var answers = Reaction.all.map(reaction => "{reaction.lesson} {reaction.strain}")
+  for pressure in -100..200 { answers.push("{Int(reaction_to(pressure))}") }
+  for noise in every_noise() { answers.push("{props.can_be_made(noise)}") }
+  for day in 0..=calendar.last_day {
+    answers.push(calendar.date(day))
+    for seed in 0..100 {
+      sound = morning_sound(u32(seed), day)
+      answers.push(sound.map(it => digits(it.noise)) else "quiet")
+    }
+  }
+
+  answers
+}
+
+// How he stands after each move of a whole game, and what he has learned by the end.
+fn game_answers(rescue: Rescue, seed: u32) -> List<Text> {
+  var game = Game(rescue, seed), answers = List<Text>(), step = 0
+  while not game.is_over() {
+    game.play(scripted_move(Int(seed), step))
+    step += 1
+    signs = signs_of(game.dog)
+    answers.push("{game.day} {game.turns_left} {game.dog.stress}")
+    answers.push("{Int(signs.ears)} {Int(signs.tail)} {Int(signs.appetite)}")
+  }
+
+  for entry in game.diary {
+    answers.push("{entry.day} {digits(entry.noise)} {Int(entry.reaction)}")
+  }
+
+  for noise in every_noise() {
+    answers.push("{game.dog.unease(noise)} {Int(chart.mark(game, noise))}")
+  }
+
+  answers
+}
+
+// The seed sets how long the days are, and how sudden the noises get.
+fn scripted_move(seed: Int, step: Int) -> Move {
+  if step % (4 + seed % 4) == 3 { return :next_day }
+  if step % 11 == seed { return :settle }
+  :practice(Noise((step / 3 + seed) % 6, step * 7 / 5 % (1 + seed % 6), (step + step / 7) % 4))
+}
+
+fn digits(noise: Noise) -> Text { "{noise.depth}{noise.suddenness}{noise.distance}" }
