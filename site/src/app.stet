@@ -14,6 +14,7 @@ claim before saving.Saved.erase(_, _, _) { dialog.confirm returned true }
 // there.
 claim never uses Storage.set except [session.adopt, session.play, session.start_over]
 claim never uses saving.Saved.new except [session.saved]
+claim never uses saving.Saved.read except [session.saved]
 
 view Page() {
   <div class="page light">

@@ -12,7 +12,7 @@ pub data Adoption { rescue: Rescue, seed: u32, moves: List<Move> = [], rules: Te
 pub Adoption is Json
 
 // The adoption is private, so that no other file can replay one from other rules.
-pub type Saved { adoption: Adoption? = none }
+pub type Saved { adoption: Adoption? = none, is_unreadable: Bool = false }
   // Nothing but erasing ever loses a game that opens, or any of its moves.
   claim every method except [erase] { keeps_the_game(old self, self) }
 
@@ -21,10 +21,10 @@ pub type Saved { adoption: Adoption? = none }
     if (old self).game() is none { identical(self, old self) }
   }
 
-pub Saved is Json
+pub Saved is Json { skip is_unreadable }
 
 // Why a save isn't opened.
-pub type Refusal = other_rules
+pub type Refusal = other_rules | unreadable
 
 spec fn keeps_the_game(before: Saved, after: Saved) -> Bool {
   if before.game() is some(was) {
@@ -37,14 +37,34 @@ spec fn keeps_the_game(before: Saved, after: Saved) -> Bool {
 
 pub fn Saved.new() -> Saved { Saved {} }
 
+// This always gives a `Saved`, since a slot that gets none keeps the game that it last read, and
+// the next move would then be written over the text.
+pub fn Saved.read(text: Str) -> Saved? {
+  spec decoded = json.try_decode<Saved>(text)
+  claim result is not none
+  claim if decoded is none { result?.refusal() == :unreadable }
+  claim if decoded?.adoption is not none { result == decoded }
+
+  saved = json.try_decode<Saved>(text) else return Saved { is_unreadable: true }
+  if saved.adoption is not none { return saved }
+
+  // Erasing leaves an empty object. One with other things in it may be a game in some other form.
+  _ = json.decode_strict<Saved>(text) catch _ { return Saved { is_unreadable: true } }
+  saved
+}
+
 // The game to open. Other rules would tell another story from the same moves.
 pub fn Saved.game(self) -> Adoption? {
-  claim result == if @adoption?.rules == rules_mark { @adoption } else { none }
+  claim result
+    == if not @is_unreadable and @adoption?.rules == rules_mark { @adoption } else { none }
 
   if @refusal() is none { @adoption } else { none }
 }
 
 pub fn Saved.refusal(self) -> Refusal? {
+  claim (result == :unreadable) == @is_unreadable
+
+  if @is_unreadable { return :unreadable }
   if @adoption is some(it) and it.rules != rules_mark { :other_rules } else { none }
 }
 
@@ -67,7 +87,9 @@ pub fn Saved.adopt(edit self, rescue: Rescue, seed: u32) {
   claim @game() == (old @game() else Adoption { rescue, seed, moves: [], rules: rules_mark })
   claim @refusal() is none
 
-  if @game() is none { @adoption = Adoption { rescue, seed, rules: rules_mark } }
+  if @game() is none {
+    self = Saved { adoption: Adoption { rescue, seed, rules: rules_mark } }
+  }
 }
 
 // Only the game that the player was asked about is erased, however far it has gone since.

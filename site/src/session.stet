@@ -13,7 +13,7 @@ const usual_pause = 450ms
 const pause_after_warning = 1400ms
 const first_plan = Noise(2, 0, 3)
 
-live saved = storage.slot("dog-next-to-construction", Saved())
+live saved = storage.slot("dog-next-to-construction", Saved(), from_text: Saved.read)
 
 pub live current: Game? = @saved.value.game().map(it => replay(it.rescue, it.seed, it.moves))
 

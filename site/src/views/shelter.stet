@@ -18,6 +18,7 @@ table portrait(rescue: Rescue) -> Signs {
 
 table explanation(refusal: Refusal) -> Str {
   :other_rules => "Your saved game was played under different rules, so it can't be opened."
+  :unreadable  => "Your saved game can't be read."
 }
 
 pub view Shelter(refusal: Refusal?, on.adopt: Rescue) {

@@ -6,10 +6,18 @@ with test_tabs
 const unmarked_save = `{"adoption":{"rescue":"pepper","seed":2,"moves":[{"practice":{"depth":3,"suddenness":5,"distance":0}},"settle","next_day"]}}`
 const later_save = `{"adoption": {"rescue": "pepper", "seed": 2, "rules": "later", "toy": "ball"}}`
 const different_rules = "Your saved game was played under different rules, so it can't be opened. Taking a dog home will replace it."
+const cant_be_read = "Your saved game can't be read. Taking a dog home will replace it."
 
 // Each save that isn't opened, and what the shelter says of it.
 fn refused_save() -> (Text, Text) {
-  each((unmarked_save, different_rules), (later_save, different_rules))
+  each(
+    (unmarked_save, different_rules),
+    (later_save, different_rules),
+    ("not a game", cant_be_read),
+    ("", cant_be_read),
+    (`{"adoption": {"rescue": "wolf"}}`, cant_be_read),
+    (`{"dog": "moss"}`, cant_be_read),
+  )
 }
 
 fn stored(tab: BrowserTab) -> Text? { tab.stored(:local, storage_key) }
@@ -84,4 +92,20 @@ test "a new game can be played over a save that the browser has no room to repla
   tab.set_storage_full(true)
   for button in ["Take Moss home", "Make the noise", "Make the noise"] { press(tab, button) }
   expect text_of(tab, ".diary h2") == "Moss's diary" and text_of(tab, ".total") == "2 noises"
+}
+
+test "the shelter follows what another tab does to the save" {
+  tab = open_tab("/")
+  for (save, explanation) in [
+    ("not a game", cant_be_read),
+    ("\{}", ""),
+    (unmarked_save, different_rules),
+    ("not a game", cant_be_read),
+  ] {
+    tab.store(:local, storage_key, save)
+    expect text_of(tab, ".refusal") == explanation
+  }
+
+  press(open_tab("/"), "Take Moss home")
+  expect text_of(tab, ".diary h2") == "Moss's diary"
 }
