@@ -20,6 +20,17 @@ test "a first gentle noise goes well, and is still there after a reload" {
   expect text_of(tab, ".turns") == "3 turns left" and tab.is_checked("Oak drawer")
 }
 
+test "what he has learned close by counts far off, and his ears show it" {
+  tab = open_game(:moss, 1)
+  for place in ["Close by", "Close by", "Close by", "Far off"] {
+    choose(tab, "Stockpot lid", "Set down", place)
+    press(tab, "Make the noise")
+  }
+
+  expect text_of(tab, ".diary .verdict") == "Watchful | Curious | Curious | Slept"
+  expect signs(tab)[..2] == ["Soft and loose", "Lying easy"]
+}
+
 test "he warns first, and only pushing on is too much" {
   tab = open_game(:biscuit, 1)
   choose(tab, "Stockpot lid", "Dropped", "Beside him")

@@ -40,6 +40,15 @@ pub proof fn the_map_is_safe_while_he_eats(game: Game, noise: Noise) {
   claim if mark(game, noise) == :sleeps { game.dog.would_react(noise).is_calm() }
 }
 
+// The map never marks a noise as worse than the same one closer up, or leaves it out.
+pub proof fn no_outer_ring_is_worse(game: Game, far: Noise, closer: Distance) {
+  require closer <= far.distance
+
+  spec near = mark(game, Noise { ..far, distance: closer })
+  claim if near == :sleeps { mark(game, far) == :sleeps }
+  claim if near == :copes { mark(game, far) is :sleeps | :copes }
+}
+
 pub fn count_marked(game: Game, wanted: Mark) -> Int {
   every_noise().count(noise => mark(game, noise) == wanted)
 }

@@ -1,5 +1,5 @@
 // How the dog reacts to a noise, and what it teaches him.
-import ./noise { Noise, likeness, steps_apart }
+import ./noise { Distance, Noise, likeness, steps_apart }
 import ./reaction { Reaction, reaction_to }
 import ./rescue { Rescue }
 
@@ -52,9 +52,20 @@ pub proof fn his_past_counts(rescue: Rescue) {
 // Comfort and fear both spread by this one measure, so neither reaches further than the other.
 fn Memory.pull_on(self, noise: Noise) -> Int { @reaction.lesson * likeness(@noise, noise) }
 
-// How much he'd mind this noise if he were carrying no stress.
-pub fn Dog.unease(self, noise: Noise) -> Int {
+// What his instinct, his past and his lessons make of this noise, at just this distance.
+fn Dog.impression(self, noise: Noise) -> Int {
   instinct(noise) + old_feelings(@rescue, noise) + @memories.sum(memory => memory.pull_on(noise))
+}
+
+// How much he'd mind this noise if he were carrying no stress. That's the least of his impressions
+// of it, at its own distance and at each closer one.
+pub fn Dog.unease(self, noise: Noise) -> Int {
+  claim every distance in 0..=noise.distance { result <= @impression(Noise { ..noise, distance }) }
+  claim any distance in 0..=noise.distance { result == @impression(Noise { ..noise, distance }) }
+
+  var least = @impression(noise)
+  for distance in 0..noise.distance { least = min(least, @impression(Noise { ..noise, distance })) }
+  least
 }
 
 // No amount of comfort cancels stress, so a dog who's wound up can't sleep through anything.
@@ -74,6 +85,15 @@ pub fn Dog.would_react_rested(self, noise: Noise) -> Reaction { reaction_to(@une
 pub proof fn unease_and_stress_never_calm_him(easier: Dog, harder: Dog, noise: Noise) {
   require easier.unease(noise) <= harder.unease(noise) and easier.stress <= harder.stress
   claim Int(easier.would_react(noise)) <= Int(harder.would_react(noise))
+}
+
+// Whatever he has been through, and whatever his stress, moving a noise away never makes it worse.
+pub proof fn further_off_is_never_worse(dog: Dog, far: Noise, closer: Distance) {
+  require closer <= far.distance
+
+  spec near = Noise { ..far, distance: closer }
+  claim dog.unease(far) <= dog.unease(near)
+  claim Int(dog.would_react(far)) <= Int(dog.would_react(near))
 }
 
 // The same dog, with all that he has learned and none of his stress.
@@ -139,11 +159,11 @@ pub spec fn has_taken_in(before: Dog, after: Dog, memory: Memory) -> Bool {
     and is_strained_by(memory.reaction, before.stress, after.stress)
 }
 
-// Calm eases every noise that's like the one he heard, and panic worsens exactly the same ones,
-// each in proportion to its likeness. His feelings about the rest stay as they were.
+// Calm eases his impression of every noise that's like the one he heard, and panic worsens exactly
+// the same ones, each in proportion to its likeness. The rest stay as they were.
 spec fn has_learned(before: Dog, after: Dog, memory: Memory) -> Bool {
   every other: Noise {
-    change = after.unease(other) - before.unease(other)
+    change = after.impression(other) - before.impression(other)
     change == memory.reaction.lesson * likeness(memory.noise, other)
       and if likeness(memory.noise, other) == 0 or memory.reaction == :warning {
         change == 0
@@ -179,8 +199,8 @@ pub proof fn nearer_noises_learn_more(
 
   spec near_steps = steps_apart(memory.noise, near)
   spec far_steps = steps_apart(memory.noise, far)
-  spec near_change = after.unease(near) - before.unease(near)
-  spec far_change = after.unease(far) - before.unease(far)
+  spec near_change = after.impression(near) - before.impression(near)
+  spec far_change = after.impression(far) - before.impression(far)
   claim if near_steps == far_steps { near_change == far_change }
   claim if near_steps < far_steps and near_steps <= 3 {
     match memory.reaction {
@@ -189,6 +209,25 @@ pub proof fn nearer_noises_learn_more(
       :panic => near_change > far_change
     }
   }
+}
+
+// A lesson only moves his unease its own way, and always does for the noise that he heard. Neither
+// comfort nor fear moves it for a noise that's unlike that one, both where it is and closer up.
+pub proof fn his_unease_follows_his_lessons(before: Dog, after: Dog, memory: Memory, other: Noise) {
+  require has_taken_in(before, after, memory)
+
+  spec change = after.unease(other) - before.unease(other)
+  claim match memory.reaction {
+    :asleep | :curious | :watchful => change < 0 or change == 0 and other != memory.noise
+    :warning => change == 0
+    :panic => change > 0 or change == 0 and other != memory.noise
+  }
+
+  spec is_out_of_reach = every distance in 0..=other.distance {
+    steps_apart(memory.noise, Noise { ..other, distance }) > 3
+  }
+
+  claim if is_out_of_reach { change == 0 }
 }
 
 // A quiet while with something to chew.

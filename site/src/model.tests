@@ -8,10 +8,10 @@ import ./owners { Owner }
 import ./reaction { Reaction }
 import ./rescue { Rescue }
 
-// It keeps his unease about every noise, where the real dog keeps his memories.
+// It keeps a figure for every noise, where the real dog keeps his memories.
 type Model {
   seed: u32,
-  unease: Map<Noise, Int> = Map(),
+  figures: Map<Noise, Int> = Map(),
   stress: Int = 0,
   is_warning: Bool = false,
   day: Int = 0,
@@ -23,7 +23,7 @@ fn Model.new(rescue: Rescue, seed: u32) -> Model {
   var model = Model { seed }
   for i in 0..144 {
     (depth, suddenness, distance) = (i / 24, i / 4 % 6, i % 4)
-    model.unease[Noise(depth, suddenness, distance)] =
+    model.figures[Noise(depth, suddenness, distance)] =
       48 + 4 * depth + 10 * suddenness - 11 * distance
   }
 
@@ -43,13 +43,22 @@ fn steps(a: Noise, b: Noise) -> Int {
 }
 
 fn Model.spread(edit self, from: Noise, amount: Int) {
-  for noise, edit unease in @unease {
-    if steps(from, noise) <= 3 { unease += amount * (4 - steps(from, noise)) }
+  for noise, edit figure in @figures {
+    if steps(from, noise) <= 3 { figure += amount * (4 - steps(from, noise)) }
   }
 }
 
+// The least of the figures for that noise, at its own distance and at each closer one.
+fn Model.unease(self, noise: Noise) -> Int {
+  figures = List.filled_by(noise.distance + 1, distance => {
+    @figures.get(Noise(noise.depth, noise.suddenness, distance)) else panic("no such noise")
+  })
+
+  figures.sorted()[0]
+}
+
 fn Model.hear(edit self, source: Source, noise: Noise) {
-  pressure = max(0, @unease.get(noise) else panic("no such noise")) + @stress
+  pressure = max(0, @unease(noise)) + @stress
   is_broken_off = source == :practice and not @is_warning
   (reaction, lesson, strain) = if pressure < 20 {
     (Reaction.asleep, -1, -3)
@@ -94,7 +103,7 @@ fn Model.play(edit self, move: Move) {
   }
 }
 
-fn Model.mark(self, noise: Noise, unease: Int) -> Mark {
+fn Model.mark(self, noise: Noise) -> Mark {
   var is_charted = false
   for distance in 0..=noise.distance {
     closer = Noise { ..noise, distance }
@@ -102,6 +111,7 @@ fn Model.mark(self, noise: Noise, unease: Int) -> Mark {
   }
 
   if not is_charted { return :unknown }
+  unease = @unease(noise)
   if unease < 20 { :sleeps } else if unease < 60 { :copes } else { :upset }
 }
 
@@ -115,14 +125,14 @@ fn expect_same_game(rescue: Rescue, seed: u32, moves: [Move]) {
     expect game.day == model.day and game.turns_left == 4 - model.turns_used
   }
 
-  for noise, unease in model.unease {
-    expect game.dog.unease(noise) == unease
-    expect chart.mark(game, noise) == model.mark(noise, unease)
+  for noise, _ in model.figures {
+    expect game.dog.unease(noise) == model.unease(noise)
+    expect chart.mark(game, noise) == model.mark(noise)
   }
 
   for mark in Mark.all {
     expect chart.count_marked(game, mark)
-      == model.unease.count((noise, unease) => model.mark(noise, unease) == mark)
+      == model.figures.count((noise, _) => model.mark(noise) == mark)
   }
 }
 

@@ -36,7 +36,7 @@ test "a careful owner's dog sleeps through it, and the map can be leafed back to
 test "the ending goes by how he takes the pile driver" {
   // The careful owner stops practicing after this many days, each of which is five moves.
   (days, title, last_words) = each(
-    (12, "He wasn't ready", "more small steps toward deep, sudden noises."),
+    (10, "He wasn't ready", "more small steps toward deep, sudden noises."),
     (13, "It was a hard morning", "might have done it."),
     (15, "He held his nerve", "Six weeks ago he couldn't have."),
     (16, "He wagged at the pile driver", "another of those games with treats."),
@@ -62,7 +62,7 @@ test "an owner who wore him out with deep noises isn't told that he needed more 
 }
 
 test "a bad ending blames his stress if he'd have coped rested, and too little practice if not" {
-  moves = crammed(each(14, 15, 16), each(0, 2, 3))
+  moves = crammed(each(13, 14, 15, 16), each(0, 2, 3))
   saturday = game.replay_through(:pepper, 3, moves, 17)
   would_cope_rested = saturday.dog.would_react_rested(Noise(5, 5, 1)).is_calm()
   tab = open_game(:pepper, 3, moves)

@@ -38,6 +38,9 @@ pub view Guide(rescue: Rescue, on.close) {
       <Note title="Like teaches like">
         "What he learns spreads up to three steps in depth, suddenness and distance, for comfort and fear alike. No speaker can bang like a pile driver, so close in on it from both sides."
       </Note>
+      <Note title="Further off is never worse">
+        "He never takes a noise worse than he'd take the same one closer up. So if one upsets him, let him settle, and then try moving it away."
+      </Note>
       <Note title="Four turns a day">
         "You're home on Mondays, Wednesdays and Saturdays. Turns that you don't use are spent settling, and a night takes away half of the stress that's left."
       </Note>

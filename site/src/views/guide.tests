@@ -8,6 +8,7 @@ test "the guide pictures each reaction beside its name, and closes again" {
   tab.click("How to read him")
   expect text_of(tab, ".poses .verdict") == "Slept | Curious | Watchful | Warning | Too much"
   expect tab.count(css(".poses li:nth-child(4) .coat-moss.ears-back.tail-tucked")) == 1
+  expect tab.is_visible("Further off is never worse")
   tab.click("Back to Moss")
   expect tab.count(css(".poses")) == 0 and text_of(tab, ".turns") == "4 turns left"
 }

@@ -32,6 +32,33 @@ test "the map starts blank, and fills in around what he hears" {
   expect text_of(tab, ".forecast").ends_with("Rested, he'd sleep through it.")
 }
 
+test "a lid that he sleeps through close by is marked so further off too" {
+  tab = open_game(:moss, 1)
+  for (what, how, place) in [
+    ("Teapot lid", "Set down", "Close by"),
+    ("Stockpot lid", "Set down", "Close by"),
+    ("Spoon drawer", "Tugged", "Close by"),
+    ("Stockpot lid", "Set down", "Beside him"),
+  ] {
+    choose(tab, what, how, place)
+    press(tab, "Make the noise")
+  }
+
+  expect text_of(tab, ".diary .verdict") == "Watchful | Watchful | Watchful | Watchful"
+  expect rings(tab, "1-3") == ["sleeps", "sleeps", "sleeps", "copes"]
+  expect text_of(tab, ".tally") == "24 of 144"
+  choose(tab, "Stockpot lid", "Tapped", "Far off")
+  expect text_of(tab, ".forecast").ends_with("Rested, he'd sleep through it.")
+}
+
+test "a noise that was too much beside him can still upset him far off" {
+  tab = open_game(:biscuit, 1)
+  choose(tab, "Stockpot lid", "Dropped", "Beside him")
+  for button in ["Make the noise", "Push on anyway"] { press(tab, button) }
+  expect text_of(tab, ".diary .verdict") == "Warning | Too much"
+  expect rings(tab, "1-5") == ["upset", "upset", "upset", "upset"]
+}
+
 test "halfway through a game, every ring shows its own noise's mark" {
   moves = owners.moves_of(:careful, :moss, 7)[..42]
   played = game.replay(:moss, 7, moves)
