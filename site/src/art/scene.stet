@@ -85,7 +85,14 @@ view Burst(entry: Entry) {
     transform="translate({x} {y})"
   >
     <Ripples noise={entry.noise} reach={F64((x - dog_x).abs() + 140)}/>
-    if entry.source is :accident(_) { <Halo noise={entry.noise} radius={34.0}/> }
+    // A still ripple shows even with reduced motion. A practice has one on its stool already.
+    match entry.source {
+      :practice => {}
+      :accident(_) => <Halo noise={entry.noise} radius={34.0}/>
+      :machine(_) => <g transform="translate(30 24) scale(2)">
+        <Halo noise={entry.noise} radius={44.0}/>
+      </g>
+    }
     <text
       class.passing={entry.source == :practice}
       y={if entry.source is :accident(_) { 7 } else { -76 }}

@@ -33,6 +33,33 @@ test "an accident has ripples too" {
   expect tab.attribute(css(".burst"), "transform") == "translate(828 170)"
 }
 
+test "each machine has a still ripple of its own depth and suddenness, until he settles" {
+  (day, color, suddenness) = each(
+    (3, "#5a4aa8", 1),
+    (6, "#d9930d", 4),
+    (9, "#5a4aa8", 4),
+    (12, "#d9692b", 5),
+    (15, "#94459a", 5),
+    (18, "#273a80", 5),
+  )
+  tab = open_game(:pepper, 1, List.filled(day, Move.next_day))
+  expect tab.attribute(css(".burst .halo"), "stroke") == color
+  expect tab.attribute(css(".burst .halo path:first-child"), "d") == ring(44.0, suddenness)
+  if day < 18 {
+    press(tab, "Let him settle")
+    expect tab.count(css(".burst .halo")) == 0
+  }
+}
+
+test "with reduced motion, a still ripple goes around the stone saw" {
+  tab = open_game(:pepper, 1, List.filled(5, Move.next_day))
+  tab.set_reduced_motion(true)
+  press(tab, "End the day")
+  (ripple, saw) = (tab.bounding_box(css(".burst .halo")), tab.bounding_box(css(".scene .machine")))
+  expect ripple.x < saw.x and saw.x + saw.width < ripple.x + ripple.width
+  expect ripple.y < saw.y and saw.y + saw.height < ripple.y + ripple.height
+}
+
 test "a noise that's further off is drawn further from him" {
   tab = open_game(:pepper, 1)
   for (place, x) in [
