@@ -1,0 +1,161 @@
+#!/usr/bin/env node
+// Looks at what the page really paints. Stet's page tests finish every animation before they look,
+// and can't see colors or opacity.
+import assert from "node:assert/strict";
+import { withPage } from "./support/browser.mjs";
+
+const storageKey = "dog-next-to-construction";
+
+// Colors count as different if they're this far apart in red, green and blue. The closest of the
+// map's marks are 73 apart.
+const plainDifference = 40;
+
+// Fewer pixels than this would be a speck, and not a ripple.
+const fewestPixels = 100;
+
+const difference = (a, b) => Math.hypot(a[0] - b[0], a[1] - b[1], a[2] - b[2]);
+
+// Begins a game, and skips that many days. The page writes the save, so that it has today's mark.
+// mornings.tests lists the accidents that this seed brings.
+async function openGame(page, { name, days, motion }) {
+  const features = [{ name: "prefers-reduced-motion", value: motion }];
+  await page.send("Emulation.setEmulatedMedia", { features });
+  await page.run(() => localStorage.clear());
+  await page.load();
+  await page.click(`Take ${name} home`);
+  await page.until((key) => key in localStorage, storageKey);
+  await page.run(
+    (key, moves) => {
+      const { adoption } = JSON.parse(localStorage[key]);
+      localStorage[key] = JSON.stringify({ adoption: { ...adoption, seed: 7, moves } });
+    },
+    storageKey,
+    Array(days).fill("next_day"),
+  );
+  await page.load();
+
+  // From here an animation only moves when it's told to, so a slow machine can't miss one.
+  await page.send("Animation.setPlaybackRate", { playbackRate: 0 });
+}
+
+async function makeHeard(page, button) {
+  const heard = await page.run(() => document.querySelectorAll(".diary li").length);
+  await page.click(button);
+  await page.until((count) => document.querySelectorAll(".diary li").length > count, heard);
+}
+
+// How many of the scene's pixels something plainly changes, and how far they reach from the noise.
+async function paintOf(page, selector) {
+  const setVisibility = (target, value) => {
+    document.querySelector(target).style.visibility = value;
+  };
+  const shown = await page.picture();
+  await page.run(setVisibility, selector, "hidden");
+  const hidden = await page.picture();
+  await page.run(setVisibility, selector, "");
+  const { scene, originX, originY } = await page.run(() => {
+    const { e, f } = document.querySelector(".burst").getScreenCTM();
+    const scene = document.querySelector(".scene").getBoundingClientRect().toJSON();
+    return { scene, originX: e, originY: f };
+  });
+
+  const paint = { pixels: 0, reach: 0 };
+  for (let y = scene.top; y < scene.bottom; y++) {
+    for (let x = scene.left; x < scene.right; x++) {
+      if (difference(shown.colorAt(x, y), hidden.colorAt(x, y)) < plainDifference) continue;
+      paint.pixels += 1;
+      paint.reach = Math.max(paint.reach, Math.hypot(x - originX, y - originY));
+    }
+  }
+
+  return paint;
+}
+
+async function expectRipplesToSpread(page, noise) {
+  const moveTo = (time) => {
+    for (const animation of document.getAnimations()) animation.currentTime = time;
+  };
+  let reach = 0;
+  for (const time of [150, 450]) {
+    await page.run(moveTo, time);
+    const paint = await paintOf(page, ".ripples");
+    assert(paint.pixels >= fewestPixels, `no ripples are seen ${time} ms after ${noise}`);
+    assert(paint.reach > reach + 20, `the ripples from ${noise} don't spread`);
+    reach = paint.reach;
+  }
+
+  // Playing these out means that the next noise has to send its own.
+  await page.run(moveTo, 60_000);
+}
+
+async function eachNoiseSendsOutRipples(page) {
+  await openGame(page, { name: "Biscuit", days: 0, motion: "no-preference" });
+  for (const choice of ["Stockpot lid", "Dropped", "Beside him"]) await page.click(choice);
+  for (const [button, noise] of [
+    ["Make the noise", "a dropped lid"],
+    ["Push on anyway", "the same lid again"],
+    ["End the day", "an accident"],
+  ]) {
+    await makeHeard(page, button);
+    await expectRipplesToSpread(page, noise);
+  }
+
+  await openGame(page, { name: "Pepper", days: 5, motion: "no-preference" });
+  await makeHeard(page, "End the day");
+  await expectRipplesToSpread(page, "the stone saw");
+}
+
+async function stillRipplesAreSeenWithReducedMotion(page) {
+  await openGame(page, { name: "Pepper", days: 5, motion: "reduce" });
+  for (const noise of ["the stone saw", "an accident"]) {
+    await makeHeard(page, "End the day");
+    const paint = await paintOf(page, ".burst .halo");
+    assert(paint.pixels >= fewestPixels, `no still ripple is seen around ${noise}`);
+  }
+}
+
+// The middle of each swatch in the legend, and a point on the left of each ring.
+function findMarks() {
+  const markOf = (element) => [...element.classList].find((name) => name.startsWith("mark-"));
+  const swatches = [...document.querySelectorAll(".legend i")].map((swatch) => {
+    const { x, y, width, height } = swatch.getBoundingClientRect();
+    return { mark: markOf(swatch), x: x + width / 2, y: y + height / 2 };
+  });
+  const rings = [...document.querySelectorAll(".ring")].map((ring) => {
+    const radiusOf = (element) => (element.matches(".ring") ? element.r.baseVal.value : 0);
+    const middle = (radiusOf(ring) + radiusOf(ring.nextElementSibling)) / 2;
+    const { x, y } = new DOMPoint(-middle, 0).matrixTransform(ring.getScreenCTM());
+    return { mark: markOf(ring), x, y };
+  });
+  return { swatches, rings };
+}
+
+async function theMarksCanBeToldApart(page) {
+  // Once the game is over, no planned noise is drawn over the rings.
+  await openGame(page, { name: "Pepper", days: 18, motion: "reduce" });
+  const { swatches, rings } = await page.run(findMarks);
+  const picture = await page.picture();
+  assert.equal(swatches.length, 4);
+  assert.equal(new Set(rings.map((ring) => ring.mark)).size, 4);
+  for (const spot of [...swatches, ...rings]) {
+    const color = picture.colorAt(spot.x, spot.y);
+    const marks = swatches
+      .filter((swatch) => difference(color, picture.colorAt(swatch.x, swatch.y)) < plainDifference)
+      .map((swatch) => swatch.mark);
+    assert.deepEqual(marks, [spot.mark], `${spot.mark} looks like the legend's [${marks}]`);
+  }
+}
+
+// Chromium quits when its pipes close.
+setTimeout(() => assert.fail("Chromium stopped answering"), 240_000).unref();
+
+await withPage(async (page) => {
+  for (const check of [
+    eachNoiseSendsOutRipples,
+    stillRipplesAreSeenWithReducedMotion,
+    theMarksCanBeToldApart,
+  ]) {
+    await check(page);
+    console.log(`ok: ${check.name}`);
+  }
+});
