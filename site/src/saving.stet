@@ -46,11 +46,9 @@ pub fn Saved.read(text: Str) -> Saved? {
   claim if decoded?.adoption is not none { result == decoded }
 
   saved = json.try_decode<Saved>(text) else return Saved { is_unreadable: true }
-  if saved.adoption is not none { return saved }
 
   // Erasing leaves an empty object. One with other things in it may be a game in some other form.
-  _ = json.decode_strict<Saved>(text) catch _ { return Saved { is_unreadable: true } }
-  saved
+  if saved.adoption is none and text != `{}` { Saved { is_unreadable: true } } else { saved }
 }
 
 // The game to open. Other rules would tell another story from the same moves.
