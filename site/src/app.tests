@@ -257,3 +257,34 @@ test "random clicking and reloading breaks nothing" {
   tab = open_game(:moss, 5, List.filled(each(0, 16), Move.next_day))
   tab.run_random_steps(80)
 }
+
+test "the generator works all week, and the page tells of an accident before it" {
+  tab = open_game(:pepper, 7)
+  for _ in 0..5 { press(tab, "End the day") }
+  expect text_of(tab, ".today") == "Saturday, March 13"
+  expect tab.texts(css(".diary li :is(.what, .verdict)")).chunks(2).map(line => line.join(": "))
+    == [
+      "The washing machine spins: Watchful",
+      "A motorbike tears past: Curious",
+      "The generator starts up: Watchful",
+      "The washing machine spins: Slept",
+      "The generator starts up: Curious",
+      "Someone tips out their bottles: Watchful",
+      "The generator starts up: Slept",
+    ]
+  expect text_of(tab, ".story")
+    == "Someone tips out their bottles. Pepper goes still and listens, then lets it pass. The generator starts up. Pepper sleeps right through it."
+  expect signs(tab)[0] == "Soft and loose"
+}
+
+test "a dog who's left to meet the stone saw warns, and after a sneeze it's too much" {
+  tab = open_game(:pepper, 7, List.filled(5, Move.next_day))
+  press(tab, "End the day")
+  expect tab.texts(css(".diary small")).last() == "From the site: shrill, sharp, close by"
+  expect tab.texts(css(".diary .verdict"))[7..] == ["Warning"]
+  press(tab, "End the day")
+  expect text_of(tab, ".story").starts_with("You sneeze.")
+  expect tab.texts(css(".diary .verdict"))[8..] == ["Warning", "Too much"]
+  for _ in 7..18 { press(tab, "End the day") }
+  expect text_of(tab, ".total") == "27 noises" and text_of(tab, ".ending h2") == "He wasn't ready"
+}

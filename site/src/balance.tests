@@ -5,7 +5,7 @@ import ./reaction { Reaction }
 import ./rescue { Rescue }
 
 fn ending(owner: Owner, rescue: Rescue, seed: u32) -> Reaction? {
-  game.replay(rescue, seed, moves_of(owner, rescue, seed)).reaction_to(:pile_driver)
+  game.replay(rescue, seed, moves_of(owner, rescue, seed)).reactions_to(:pile_driver).first()
 }
 
 test "small steps get every dog calmly through the pile driver" {

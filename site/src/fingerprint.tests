@@ -9,7 +9,8 @@ import sha256
 import ./calendar
 import ./chart
 import ./game { Game, Move }
-import ./mornings { morning_sound }
+import ./machines
+import ./mornings { accident_on }
 import ./noise { Noise, every_noise }
 import ./props
 import ./reaction { Reaction, reaction_to }
@@ -33,9 +34,9 @@ fn table_answers() -> List<Text> {
   for noise in every_noise() { answers.push("{props.can_be_made(noise)}") }
   for day in 0..=calendar.last_day {
     answers.push(calendar.date(day))
+    answers.push(machines.working_on(day).map(it => digits(it.noise)) else "quiet")
     for seed in 0..100 {
-      sound = morning_sound(u32(seed), day)
-      answers.push(sound.map(it => digits(it.noise)) else "quiet")
+      answers.push(accident_on(u32(seed), day).map(it => digits(it.noise)) else "quiet")
     }
   }
 

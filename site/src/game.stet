@@ -2,8 +2,8 @@
 import json { Json }
 import ./calendar { Day, last_day }
 import ./dog { Dog, Memory, has_taken_in }
-import ./machines { Machine }
-import ./mornings { Sound, Source, morning_sound }
+import ./machines { Machine, working_on }
+import ./mornings { Source, accident_on }
 import ./noise { Noise }
 import ./props { can_be_made }
 import ./reaction { Reaction }
@@ -25,6 +25,7 @@ pub type Game {
   pub readonly day: Day = 0,
   pub readonly turns_left: Turns = turns_a_day,
   pub readonly diary: List<Entry> = [],
+  pub readonly last_move: Move? = none,
 }
   // The diary has every noise that he has heard here, in the order that he heard them.
   claim @diary.map(entry => Memory { noise: entry.noise, reaction: entry.reaction })
@@ -32,13 +33,16 @@ pub type Game {
   claim every entry in @diary { entry.day <= @day }
   claim every i in 1..@diary.size { @diary[i - 1].day <= @diary[i].day }
 
-  // Each machine is heard just once, on its date.
+  // Each machine is heard just once on each of its mornings so far, and on no other day.
   claim every machine: Machine {
     @diary.count(entry => entry.source == :machine(machine))
-      == if machine.day <= @day { 1 } else { 0 }
+      == max(0, min(@day, machine.last_morning()) - machine.day + 1)
+  }
+  claim every day: Day {
+    @diary.count(entry => entry.day == day and entry.source is :machine(_)) <= 1
   }
   claim every entry in @diary {
-    if entry.source is :machine(machine) { entry.day == machine.day }
+    if entry.source is :machine(machine) { machine.day <= entry.day <= machine.last_morning() }
   }
 
   // What he's showing is his reaction to today's last entry.
@@ -108,6 +112,9 @@ pub fn Game.play(edit self, move: Move) {
     @diary.size == old @diary.size + 1 and @diary.last()?.noise == noise
   }
 
+  // What the page tells, draws and sounds is just what the move wrote in the diary.
+  claim if (old self).allows(move) { @diary == old @diary + @just_heard() and @last_move == move }
+
   // Nothing that's been written in the diary is ever changed.
   claim @diary.size >= old @diary.size and @diary[..old @diary.size] == old @diary
 
@@ -117,6 +124,8 @@ pub fn Game.play(edit self, move: Move) {
     :settle => @settle()
     :next_day => @start_next_day()
   }
+
+  @last_move = move
 }
 
 // He takes a practice as he'd take any noise, except that it's broken off at his first warning.
@@ -145,19 +154,30 @@ spec fn has_spent_a_turn(before: Game, after: Game) -> Bool {
 }
 
 // He settles for the turns that are left, sleeps off half of the rest, and then hears whatever the
-// morning brings, at its full strength.
+// morning brings, at its full strength. He meets the machine as the accident has left him.
 spec fn has_begun_next_day(before: Game, after: Game) -> Bool {
   woken = before.dog.between_noises(max(0, before.dog.stress - 20 * before.turns_left) / 2)
+  heard = after.diary[before.diary.size..]
   after.day == before.day + 1
     and after.turns_left == 4
-    and match morning_sound(before.seed, after.day) {
-      some(Sound { source, noise }) => {
-        reaction = woken.would_react(noise)
-        has_taken_in(woken, after.dog, Memory { noise, reaction })
-          and after.diary == before.diary + [Entry { day: after.day, source, noise, reaction }]
+    and match (accident_on(before.seed, after.day), working_on(after.day)) {
+      (none, none) => heard.size == 0 and after.dog == woken
+      (some(accident), none) => heard.size == 1
+        and has_overheard(woken, after.dog, heard[0], :accident(accident), accident.noise)
+      (none, some(machine)) => heard.size == 1
+        and has_overheard(woken, after.dog, heard[0], :machine(machine), machine.noise)
+      (some(accident), some(machine)) => heard.size == 2 and any between: Dog {
+        has_overheard(woken, between, heard[0], :accident(accident), accident.noise)
+          and has_overheard(between, after.dog, heard[1], :machine(machine), machine.noise)
       }
-      none => after.dog == woken and after.diary == before.diary
     }
+    and every entry in heard { entry.day == after.day }
+}
+
+spec fn has_overheard(before: Dog, after: Dog, entry: Entry, source: Source, noise: Noise) -> Bool {
+  reaction = before.would_react(noise)
+  (entry.source, entry.noise, entry.reaction) == (source, noise, reaction)
+    and has_taken_in(before, after, Memory { noise, reaction })
 }
 
 fn Game.practice(edit self, noise: Noise) {
@@ -184,10 +204,17 @@ fn Game.start_next_day(edit self) {
   @dog.sleep()
   @day += 1
   @turns_left = turns_a_day
-  if morning_sound(@seed, @day) is some(sound) {
-    reaction = @dog.overhear(sound.noise)
-    @diary.push(Entry { day: @day, source: sound.source, noise: sound.noise, reaction })
+  if accident_on(@seed, @day) is some(accident) {
+    @diary.push(overhear(edit @dog, @day, :accident(accident), accident.noise))
   }
+
+  if working_on(@day) is some(machine) {
+    @diary.push(overhear(edit @dog, @day, :machine(machine), machine.noise))
+  }
+}
+
+fn overhear(edit dog: Dog, day: Day, source: Source, noise: Noise) -> Entry {
+  Entry { day, source, noise, reaction: dog.overhear(noise) }
 }
 
 pub fn replay(rescue: Rescue, seed: u32, moves: [Move]) -> Game {
@@ -221,19 +248,25 @@ pub fn Game.fresh_entry(self) -> Entry? {
   if @dog.showing is none { none } else { @diary.last() }
 }
 
-// How he took a machine, once it has come.
-pub fn Game.reaction_to(self, machine: Machine) -> Reaction? {
-  claim (result is none) == (@day < machine.day)
-  claim if result is some(reaction) {
-    any entry in @diary {
-      entry.source == :machine(machine) and entry.reaction == reaction
-    }
+// The noises that the last move brought, in order. Only a morning can bring two.
+pub fn Game.just_heard(self) -> List<Entry> {
+  match @last_move {
+    some(:practice(_)) => @diary[@diary.size - 1..]
+    some(:next_day) => @diary.filter(entry => entry.day == @day)
+    else => []
   }
+}
+
+// How he took each of a machine's mornings so far.
+pub fn Game.reactions_to(self, machine: Machine) -> List<Reaction> {
+  claim result.size == max(0, min(@day, machine.last_morning()) - machine.day + 1)
+  claim result
+    == @diary.filter(entry => entry.source == :machine(machine)).map(entry => entry.reaction)
 
   // No game is left without an ending.
-  claim if @is_over() { result is not none }
+  claim if @is_over() { not result.is_empty() }
 
-  @diary.first_where(entry => entry.source == :machine(machine))?.reaction
+  @diary.filter(entry => entry.source == :machine(machine)).map(entry => entry.reaction)
 }
 
 pub fn Game.last_practice(self) -> Noise? {

@@ -31,7 +31,7 @@ test "yesterday's warning doesn't count today" {
 
 fn quiet_seed() -> u32 {
   var seed: u32 = 0
-  while morning_sound(seed, 1) is not none { seed += 1 }
+  while accident_on(seed, 1) is not none { seed += 1 }
   seed
 }
 
@@ -39,10 +39,10 @@ test "the game ends with the pile driver" (seed: u32) {
   game = replay(:pepper, seed, List.filled(25, Move.next_day))
   expect game.is_over() and not game.allows(:settle) and not game.allows(:next_day)
   expect game.diary.last()?.source == :machine(:pile_driver)
-  expect Machine.all.all(machine => game.reaction_to(machine) is not none)
+  expect Machine.all.map(machine => game.reactions_to(machine).size) == [3, 3, 3, 3, 3, 1]
 }
 
-test "the diary has each morning's noise, and then that day's practice" (
+test "the diary has each morning's noises, and then that day's practice" (
   rescue: Rescue,
   seed: u32,
   days: List<List<Noise>>,
@@ -58,8 +58,12 @@ test "the diary has each morning's noise, and then that day's practice" (
     }
 
     game.play(:next_day)
-    if morning_sound(seed, day + 1) is some(sound) {
-      expected.push((day + 1, sound.source, sound.noise))
+    if accident_on(seed, day + 1) is some(accident) {
+      expected.push((day + 1, :accident(accident), accident.noise))
+    }
+
+    if working_on(day + 1) is some(machine) {
+      expected.push((day + 1, :machine(machine), machine.noise))
     }
   }
 

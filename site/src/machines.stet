@@ -1,5 +1,5 @@
-// The machines on the notice. One starts up every Monday morning.
-import ./calendar { Day, last_day }
+// The machines on the notice. One arrives every Monday, and works each morning of that week.
+import ./calendar { Day, days_a_week, last_day }
 import ./noise { Noise }
 
 pub table Machine | title: Str    | day: Day | noise: Noise {
@@ -12,6 +12,21 @@ pub table Machine | title: Str    | day: Day | noise: Noise {
 }
 
 pub fn arriving_on(day: Day) -> Machine? { Machine.all.first_where(machine => machine.day == day) }
+
+// The pile driver's first morning is its last, since it ends the game.
+pub fn Machine.last_morning(self) -> Day {
+  claim result == if self == :pile_driver { @day } else { @day + 2 }
+
+  min(@day + days_a_week - 1, last_day)
+}
+
+pub fn working_on(day: Day) -> Machine? {
+  claim every machine: Machine {
+    (result == machine) == (machine.day <= day <= machine.last_morning())
+  }
+
+  Machine.all.last_where(machine => machine.day <= day)
+}
 
 pub fn next_after(day: Day) -> Machine? {
   claim (result is none) == (day == last_day)

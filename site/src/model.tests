@@ -2,7 +2,8 @@
 // claims take their numbers from the code, so this is what notices when one is changed.
 import ./chart { Mark }
 import ./game { Entry, Game, Move }
-import ./mornings { Source, morning_sound }
+import ./machines { Machine }
+import ./mornings { Source, accident_on }
 import ./noise { Noise }
 import ./owners { Owner }
 import ./reaction { Reaction }
@@ -98,7 +99,11 @@ fn Model.play(edit self, move: Move) {
       @day += 1
 
       // The dice are the one thing that's shared. mornings.tests pins what they bring.
-      if morning_sound(@seed, @day) is some(sound) { @hear(sound.source, sound.noise) }
+      if accident_on(@seed, @day) is some(accident) { @hear(:accident(accident), accident.noise) }
+      if @day >= 3 {
+        machine = Machine.all[@day / 3 - 1]
+        @hear(:machine(machine), machine.noise)
+      }
     }
   }
 }

@@ -21,32 +21,15 @@ pub table Accident | title: Str                       | noise: Noise {
 
 pub type Source = practice | accident(Accident) | machine(Machine)
 
-pub data Sound { source: Source, noise: Noise }
-
 // The same seed always brings the same accidents, so reloading the page can't dodge one.
-pub fn morning_sound(seed: u32, day: Day) -> Sound? {
-  claim result?.source != :practice
-  claim every machine: Machine {
-    (result?.source == :machine(machine)) == (machine.day == day)
-  }
+pub fn accident_on(seed: u32, day: Day) -> Accident? {
+  // Mondays have none.
+  claim if day % 3 == 0 { result is none }
 
-  claim if day == 0 { result is none }
-
-  // What he hears is the noise that the diary names.
-  claim match result {
-    some(Sound { source: :machine(machine), noise }) => noise == machine.noise
-    some(Sound { source: :accident(accident), noise }) => noise == accident.noise
-    else => true
-  }
-
-  if machines.arriving_on(day) is some(machine) {
-    return Sound { source: :machine(machine), noise: machine.noise }
-  }
-
+  if day == 0 or machines.arriving_on(day) is not none { return none }
   var rng = random.stream(seed, day)
-  if day == 0 or rng.below(5) < 2 { return none }
+  if rng.below(5) < 2 { return none }
 
   // The worst accidents wait until there's been time to prepare for them.
-  accident = Accident.all[rng.below(min(3 + day, Accident.all.size))]
-  Sound { source: :accident(accident), noise: accident.noise }
+  Accident.all[rng.below(min(3 + day, Accident.all.size))]
 }

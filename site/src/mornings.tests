@@ -8,22 +8,31 @@ test "the machines come on six Mondays, and the pile driver is six weeks after t
   expect calendar.days_since_start(Machine.pile_driver.day) == 42
 }
 
-test "each machine comes on its day, and the first morning is quiet" (seed: u32, machine: Machine) {
-  expect morning_sound(seed, machine.day)
-    == Sound { source: :machine(machine), noise: machine.noise }
-  expect morning_sound(seed, 0) is none
+test "five machines each work for a week, and the pile driver for a morning" {
+  names = List.filled_by(19, day => machines.working_on(day)?.name else "-")
+  expect names.chunks(3).map(week => week.join(" ")) == [
+    "- - -",
+    "generator generator generator",
+    "saw saw saw",
+    "digger digger digger",
+    "scaffolding scaffolding scaffolding",
+    "jackhammer jackhammer jackhammer",
+    "pile_driver",
+  ]
+}
+
+test "no Monday brings an accident" (seed: u32) {
+  for day in 0..=18 by 3 { expect accident_on(seed, day) is none }
 }
 
 test "some mornings bring an accident and some don't, and any accident can happen" {
-  sounds = List.filled_by(200, seed => morning_sound(u32(seed), 10))
-  expect 60 <= sounds.count(sound => sound is none) <= 100
-  for accident in Accident.all {
-    expect sounds.has(Sound { source: :accident(accident), noise: accident.noise })
-  }
+  accidents = List.filled_by(200, seed => accident_on(u32(seed), 10))
+  expect 60 <= accidents.count(accident => accident is none) <= 100
+  for accident in Accident.all { expect accidents.has(accident) }
 }
 
 test "the first week's accidents are the mild ones" (seed: u32) {
-  if morning_sound(seed, 1)?.source is some(:accident(accident)) {
+  if accident_on(seed, 1) is some(accident) {
     expect accident is :kettle | :motorbike | :washer | :thunder
   }
 }
@@ -34,22 +43,16 @@ test "nothing in the house can make the pile driver's noise" {
 }
 
 // A saved game keeps only its seed, so other dice or other noises would change its story.
-test "a seed goes on bringing the mornings that it always has" {
-  sounds = List.filled_by(19, day => morning_sound(7, day))
-  names = sounds.map(sound => match sound?.source {
-    some(:accident(accident)) => accident.name
-    some(:machine(machine)) => machine.name
-    else => "-"
-  })
-
+test "a seed goes on bringing the accidents that it always has" {
+  names = List.filled_by(19, day => accident_on(7, day)?.name else "-")
   expect names.chunks(3).map(week => week.join(" ")) == [
     "- washer motorbike",
-    "generator washer bottles",
-    "saw sneeze book",
-    "digger - washer",
-    "scaffolding sneeze book",
-    "jackhammer bottles doorbell",
-    "pile_driver",
+    "- washer bottles",
+    "- sneeze book",
+    "- - washer",
+    "- sneeze book",
+    "- bottles doorbell",
+    "-",
   ]
 }
 

@@ -9,10 +9,11 @@ import ./words
 
 pub fn story(game: Game) -> Text {
   name = game.dog.rescue.title
-  if game.fresh_entry() is some(entry) {
-    return "{words.happening(entry)}. {name} {words.response(entry.reaction)}"
-  }
+  tellings = game.just_heard().map(entry => {
+    "{words.happening(entry)}. {name} {words.response(entry.reaction)}"
+  })
 
+  if not tellings.is_empty() { return tellings.join(" ") }
   if game.turns_left < turns_a_day { return "{name} has a quiet while with something to chew." }
   if game.day == 0 {
     return "{name} has found his bed, and is wondering what sort of house this is."

@@ -22,7 +22,7 @@ test "a panic on the day's last turn gets its advice too" {
 
 test "so does a panic at a machine" {
   game = replay(:biscuit, 1, List.filled(15, Move.next_day))
-  expect game.reaction_to(:jackhammer) == :panic
+  expect game.reactions_to(:jackhammer) == [:panic]
   expect advice(game).starts_with("Noises like that one will frighten him more now.")
 }
 
@@ -63,15 +63,24 @@ test "after any warning in practice, the advice says whether he'd have managed i
 test "after a warning from a machine or an accident, the advice speaks of no step" {
   var kinds_seen = Set<(Bool, Bool)>()
   for rescue in Rescue.all {
-    for seed in 0..12 {
+    // An accident is only the morning's last noise in the first week. Seed 24 brings thunder then.
+    for seed in 0..=24 {
       var game = Game(rescue, u32(seed))
       while game.day < 17 {
         for _ in 0..seed % 4 { game.play(slam) }
-        last_night = game.dog
+        var dog = copy game.dog
         game.play(:next_day)
         entry = game.fresh_entry() else continue
         if entry.reaction != :warning { continue }
-        would_manage = last_night.would_react_rested(entry.noise).is_calm()
+
+        // An accident before the machine has taught him something too.
+        if game.just_heard() is [accident, _] {
+          for _ in seed % 4..4 { dog.settle() }
+          dog.sleep()
+          expect dog.overhear(accident.noise) == accident.reaction
+        }
+
+        would_manage = dog.would_react_rested(entry.noise).is_calm()
         said = advice(game)
         expect not said.contains("step") and not said.contains("gentler")
         expect said.contains("Let him settle.")

@@ -29,7 +29,7 @@ fn origin_of(entry: Entry) -> (Int, Int) {
 
 // The plan is the noise that's set up to be made next.
 pub view Scene(game: Game, plan: Noise) {
-  machine = Machine.all.last_where(it => it.day <= game.day)
+  machine = machines.working_on(game.day)
 
   <svg
     class="scene turns-{game.turns_left}"

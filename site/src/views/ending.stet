@@ -26,7 +26,7 @@ table epilogue(reaction: Reaction, ears: Ears) -> Str {
 
 // The map shows the end of the day that's being looked back at.
 pub view Ending(game: Game, edit looked_at: Day, on.leave) {
-  reaction = game.reaction_to(:pile_driver) else panic("the pile driver hasn't come")
+  reaction = game.reactions_to(:pile_driver).first() else panic("the pile driver hasn't come")
   practices = game.diary.filter(entry => entry.source == :practice)
 
   <section class="ending" aria-label="How it ended">

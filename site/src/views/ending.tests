@@ -20,14 +20,14 @@ test "a dog who was left alone isn't ready, and the figures count only practice"
 }
 
 test "a careful owner's dog sleeps through it, and the map can be leafed back to the first day" {
-  tab = open_game(:pepper, 3, owners.moves_of(:careful, :pepper, 3))
+  tab = open_game(:pepper, 4, owners.moves_of(:careful, :pepper, 4))
   expect text_of(tab, ".ending h2") == "He slept through the pile driver"
   expect text_of(tab, ".story") == "The pile driver starts up. Pepper sleeps right through it."
   at_the_end = tab.count(css(".ring.mark-sleeps"))
   expect tab.texts(css(".ending dd"))[0] == "{at_the_end}"
 
   tab.type("Leaf back through the map", "0")
-  first_day = game.replay(:pepper, 3, owners.moves_of(:careful, :pepper, 3)[..4])
+  first_day = game.replay(:pepper, 4, owners.moves_of(:careful, :pepper, 4)[..4])
   then = chart.count_marked(first_day, :sleeps)
   expect 0 < then < at_the_end and text_of(tab, ".tally") == "{then} of 144"
   expect text_of(tab, ".ending label strong") == "March 1"
@@ -36,14 +36,14 @@ test "a careful owner's dog sleeps through it, and the map can be leafed back to
 test "the ending goes by how he takes the pile driver" {
   // The careful owner stops practicing after this many days, each of which is five moves.
   (days, title, last_words) = each(
-    (10, "He wasn't ready", "more small steps toward deep, sudden noises."),
+    (7, "He wasn't ready", "more small steps toward deep, sudden noises."),
     (13, "It was a hard morning", "might have done it."),
     (15, "He held his nerve", "Six weeks ago he couldn't have."),
     (16, "He wagged at the pile driver", "another of those games with treats."),
     (18, "He slept through the pile driver", "He'll never know what you did."),
   )
-  moves = owners.moves_of(:careful, :pepper, 3)[..5 * days] + List.filled(18 - days, Move.next_day)
-  tab = open_game(:pepper, 3, moves)
+  moves = owners.moves_of(:careful, :pepper, 4)[..5 * days] + List.filled(18 - days, Move.next_day)
+  tab = open_game(:pepper, 4, moves)
   expect text_of(tab, ".ending h2") == title and text_of(tab, ".ending > p").ends_with(last_words)
 }
 
@@ -56,7 +56,7 @@ fn crammed(careful_days: Int, tapes: Int) -> List<Move> {
 }
 
 test "an owner who wore him out with deep noises isn't told that he needed more of them" {
-  tab = open_game(:pepper, 3, crammed(16, 4))
+  tab = open_game(:pepper, 3, crammed(17, 4))
   expect signs(tab)[..2] == ["Out to the sides", "Tucked, trembling"]
   expect not text_of(tab, ".ending > p").contains("deep, sudden noises")
 }

@@ -23,7 +23,7 @@ pub view Notice(game: Game) {
           <Thumbnail machine={machine}/>
           <p>
             <strong>{machine.title}</strong>
-            if game.reaction_to(machine) is some(reaction) {
+            if game.reactions_to(machine).last() is some(reaction) {
               <Verdict reaction={reaction}/>
             } else {
               <span class="date">{calendar.date(machine.day)}</span>

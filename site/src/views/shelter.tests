@@ -4,6 +4,7 @@ import ../helpers { open_game, open_saved, press, storage_key, text_of }
 with test_tabs
 
 const unmarked_save = `{"adoption":{"rescue":"pepper","seed":2,"moves":[{"practice":{"depth":3,"suddenness":5,"distance":0}},"settle","next_day"]}}`
+const one_morning_save = `{"adoption":{"rescue":"pepper","seed":7,"moves":["settle","next_day"],"rules":"c17c5a15bb733781"}}`
 const later_save = `{"adoption": {"rescue": "pepper", "seed": 2, "rules": "later", "toy": "ball"}}`
 const different_rules = "Your saved game was played under different rules, so it can't be opened. Taking a dog home will replace it."
 const cant_be_read = "Your saved game can't be read. Taking a dog home will replace it."
@@ -12,6 +13,7 @@ const cant_be_read = "Your saved game can't be read. Taking a dog home will repl
 fn refused_save() -> (Text, Text) {
   each(
     (unmarked_save, different_rules),
+    (one_morning_save, different_rules),
     (later_save, different_rules),
     ("not a game", cant_be_read),
     ("", cant_be_read),
