@@ -38,7 +38,13 @@ async function openGame(page, { name, days, motion }) {
   await page.send("Animation.setPlaybackRate", { playbackRate: 0 });
 }
 
+function moveTo(time) {
+  for (const animation of document.getAnimations()) animation.currentTime = time;
+}
+
 async function makeHeard(page, button) {
+  // Playing out the last noise's ripples means that this one has to send its own.
+  await page.run(moveTo, 60_000);
   const heard = await page.run(() => document.querySelectorAll(".diary li").length);
   await page.click(button);
   await page.until((count) => document.querySelectorAll(".diary li").length > count, heard);
@@ -53,11 +59,11 @@ async function paintOf(page, selector) {
   await page.run(setVisibility, selector, "hidden");
   const hidden = await page.picture();
   await page.run(setVisibility, selector, "");
-  const { scene, originX, originY } = await page.run(() => {
-    const { e, f } = document.querySelector(".burst").getScreenCTM();
+  const { scene, originX, originY } = await page.run((target) => {
+    const { e, f } = document.querySelector(target).closest(".burst").getScreenCTM();
     const scene = document.querySelector(".scene").getBoundingClientRect().toJSON();
     return { scene, originX: e, originY: f };
-  });
+  }, selector);
 
   const paint = { pixels: 0, reach: 0 };
   for (let y = scene.top; y < scene.bottom; y++) {
@@ -71,21 +77,15 @@ async function paintOf(page, selector) {
   return paint;
 }
 
-async function expectRipplesToSpread(page, noise) {
-  const moveTo = (time) => {
-    for (const animation of document.getAnimations()) animation.currentTime = time;
-  };
+async function expectRipplesToSpread(page, noise, { selector = ".ripples", delay = 0 } = {}) {
   let reach = 0;
   for (const time of [150, 450]) {
-    await page.run(moveTo, time);
-    const paint = await paintOf(page, ".ripples");
+    await page.run(moveTo, delay + time);
+    const paint = await paintOf(page, selector);
     assert(paint.pixels >= fewestPixels, `no ripples are seen ${time} ms after ${noise}`);
     assert(paint.reach > reach + 20, `the ripples from ${noise} don't spread`);
     reach = paint.reach;
   }
-
-  // Playing these out means that the next noise has to send its own.
-  await page.run(moveTo, 60_000);
 }
 
 async function eachNoiseSendsOutRipples(page) {
@@ -103,6 +103,10 @@ async function eachNoiseSendsOutRipples(page) {
   await openGame(page, { name: "Pepper", days: 5, motion: "no-preference" });
   await makeHeard(page, "End the day");
   await expectRipplesToSpread(page, "the stone saw");
+  await makeHeard(page, "End the day");
+  await expectRipplesToSpread(page, "a sneeze");
+  const second = { selector: ".burst ~ .burst .ripples", delay: 1000 };
+  await expectRipplesToSpread(page, "the stone saw after a sneeze", second);
 }
 
 async function stillRipplesAreSeenWithReducedMotion(page) {
@@ -112,6 +116,9 @@ async function stillRipplesAreSeenWithReducedMotion(page) {
     const paint = await paintOf(page, ".burst .halo");
     assert(paint.pixels >= fewestPixels, `no still ripple is seen around ${noise}`);
   }
+
+  const second = await paintOf(page, ".burst ~ .burst .halo");
+  assert(second.pixels >= fewestPixels, "no still ripple is seen around the saw after an accident");
 }
 
 // The middle of each swatch in the legend, and a point on the left of each ring.

@@ -4,6 +4,9 @@ import ./calendar { Day }
 import ./machines { Machine }
 import ./noise { Noise }
 
+// When a morning brings two noises, the second sounds and spreads this long after the first.
+pub const gap_between_noises = 1s
+
 // The mildest come first.
 pub table Accident | title: Str                       | noise: Noise {
   kettle           | "The kettle whistles"            | Noise(0, 1, 2)

@@ -2,6 +2,7 @@
 import storage
 import ./calendar { Day }
 import ./game { Game, Move, replay }
+import ./mornings { gap_between_noises }
 import ./noise { Noise }
 import ./props
 import ./rescue { Rescue }
@@ -55,8 +56,10 @@ pub fn play(move: Move) {
   seen = @saved.value.game() else return
   if @is_paused or @current?.allows(move) != true { return }
   is_made = @saved.change(it => it.add_move(seen, move))
-  if is_made and @is_sound_on and @current?.fresh_entry() is some(entry) {
-    Speaker.sound(voice_of(entry.noise))
+  if is_made and @is_sound_on and @current is some(now) {
+    for i, entry in now.just_heard() {
+      Speaker.sound(voice_of(entry.noise), gap_between_noises * i)
+    }
   }
 }
 

@@ -3,7 +3,7 @@ import browser
 import ./voice { Voice }
 
 pub port Speaker {
-  sound(voice: Voice)
+  sound(voice: Voice, delay: Duration)
 }
 
 // These multiples of the pitch aren't in harmony, which makes a clang of them and not a note.
@@ -16,13 +16,13 @@ var audio: AudioContext? = none
 pub data WebSpeaker {}
 
 pub WebSpeaker is Speaker {
-  fn sound(self, voice: Voice) { synthesize(voice) }
+  fn sound(self, voice: Voice, delay: Duration) { synthesize(voice, delay) }
 }
 
-fn synthesize(voice: Voice) {
+fn synthesize(voice: Voice, delay: Duration) {
   if @audio is none and window.supports("AudioContext") { @audio = AudioContext() }
   context = @audio else return
-  start = context.current_time
+  start = context.current_time + F64(delay.ms()) / 1000.0
   end = start + voice.rise + voice.fall
   for i, overtone in overtones {
     tone = OscillatorNode(context, frequency: voice.pitch * overtone, type: :triangle)

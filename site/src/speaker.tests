@@ -1,4 +1,5 @@
 import test_tabs
+import ./game { Move }
 import ./helpers { choose, open_game, press, save_unheard }
 import ./noise { Noise }
 import ./voice { voice_of }
@@ -6,7 +7,7 @@ import ./voice { voice_of }
 data SilentSpeaker {}
 
 SilentSpeaker is Speaker {
-  fn sound(self, _voice: Voice) {}
+  fn sound(self, _voice: Voice, _delay: Duration) {}
 }
 
 test "a deeper noise is lower, a more sudden one rises faster, and a further one is quieter" (
@@ -44,6 +45,15 @@ test "nothing sounds until sound is on, and then just what he hears"
   kettle = Noise(0, 1, 2)
   expect Speaker.sound.calls.map(call => call.args.voice)
     == [voice_of(Noise(3, 1, 3)), voice_of(kettle)]
+}
+
+test "an accident sounds first, and then the machine" with test_tabs, Speaker = SilentSpeaker {} {
+  tab = open_game(:pepper, 7, List.filled(4, Move.next_day))
+  tab.click("Sound")
+  press(tab, "End the day")
+  (bottles, generator) = (Noise(1, 4, 3), Noise(4, 1, 1))
+  expect Speaker.sound.calls.map(call => (call.args.voice, call.args.delay))
+    == [(voice_of(bottles), 0s), (voice_of(generator), 1s)]
 }
 
 test "a move that's refused makes no sound" with test_tabs, Speaker = SilentSpeaker {} {

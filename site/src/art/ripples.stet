@@ -3,13 +3,13 @@ import ../noise { Noise }
 import ./ripple_shape { ring, ring_count, ring_width, ripple_color }
 
 // Rings that spread out once and fade. A sudden noise sends them faster and closer together.
-pub view Ripples(noise: Noise, reach: F64) {
+pub view Ripples(noise: Noise, reach: F64, delay: Duration) {
   <g class="ripples" stroke={ripple_color(noise.depth)} stroke-width={ring_width(noise.depth)}>
     for i in 0..ring_count(noise.depth) {
       <path
         d={ring(reach, noise.suddenness)}
         style.animation-duration="{2400 - 280 * noise.suddenness}ms"
-        style.animation-delay="{i * (70 + 45 * noise.depth)}ms"
+        style.animation-delay="{delay.ms() + i * (70 + 45 * noise.depth)}ms"
       />
     }
   </g>

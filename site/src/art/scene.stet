@@ -2,6 +2,7 @@
 import ../calendar
 import ../game { Entry, Game }
 import ../machines { Machine }
+import ../mornings { gap_between_noises }
 import ../noise { Distance, Noise }
 import ../props
 import ../signs { signs_of }
@@ -57,7 +58,9 @@ pub view Scene(game: Game, plan: Noise) {
     <g transform="translate({dog_x} 372) scale(0.98)">
       <DogArt rescue={game.dog.rescue} signs={signs_of(game.dog)}/>
     </g>
-    if game.fresh_entry() is some(entry) { <Burst key={game.diary.size} entry={entry}/> }
+    for i, entry in game.just_heard() key (game.diary.size, i) {
+      <Burst entry={entry} delay={gap_between_noises * i}/>
+    }
   </svg>
 }
 
@@ -76,7 +79,7 @@ view Stool(plan: Noise) {
   </g>
 }
 
-view Burst(entry: Entry) {
+view Burst(entry: Entry, delay: Duration) {
   (x, y) = origin_of(entry)
 
   <g
@@ -84,7 +87,7 @@ view Burst(entry: Entry) {
     class.pounding={entry.source == :machine(:pile_driver)}
     transform="translate({x} {y})"
   >
-    <Ripples noise={entry.noise} reach={F64((x - dog_x).abs() + 140)}/>
+    <Ripples noise={entry.noise} reach={F64((x - dog_x).abs() + 140)} delay={delay}/>
     // A still ripple shows even with reduced motion. A practice has one on its stool already.
     match entry.source {
       :practice => {}

@@ -33,6 +33,20 @@ test "an accident has ripples too" {
   expect tab.attribute(css(".burst"), "transform") == "translate(828 170)"
 }
 
+test "a morning with an accident and a machine has the ripples of both, in order" {
+  tab = open_game(:pepper, 7, List.filled(4, Move.next_day))
+  press(tab, "End the day")
+  expect text_of(tab, ".burst text") == "clang! | brrrm"
+  for (color, delay) in [("#d9692b", "0ms"), ("#5a4aa8", "1000ms")] {
+    expect tab.count(css(".burst .halo[stroke='{color}']")) == 1
+    style = tab.attribute(css(".ripples[stroke='{color}'] path:first-child"), "style") else ""
+    expect style.contains("animation-delay: {delay}")
+  }
+
+  press(tab, "Make the noise")
+  expect tab.count(css(".burst")) == 1
+}
+
 test "each machine has a still ripple of its own depth and suddenness, until he settles" {
   (day, color, suddenness) = each(
     (3, "#5a4aa8", 1),
