@@ -117,6 +117,7 @@ test "after four turns, the day can only be ended" {
   tab = open_game(:moss, 1)
   for _ in 0..4 { press(tab, "Let him settle") }
   expect tab.is_disabled("Make the noise") and tab.is_disabled("Let him settle")
+  expect tab.is_disabled("Move his bed")
   expect text_of(tab, ".moves .primary") == "End the day"
   press(tab, "End the day")
   expect text_of(tab, ".turns") == "4 turns left"

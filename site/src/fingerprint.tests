@@ -9,12 +9,13 @@ import sha256
 import ./calendar
 import ./chart
 import ./game { Game, Move }
-import ./machines
-import ./mornings { accident_on }
+import ./machines { Machine }
+import ./mornings { Accident, accident_on }
 import ./noise { Noise, every_noise }
 import ./props
 import ./reaction { Reaction, reaction_to }
 import ./rescue { Rescue }
+import ./room { Room }
 import ./saving
 import ./signs { signs_of }
 
@@ -32,6 +33,11 @@ fn table_answers() -> List<Text> {
   var answers = Reaction.all.map(reaction => "{reaction.lesson} {reaction.strain}")
   for pressure in -100..200 { answers.push("{Int(reaction_to(pressure))}") }
   for noise in every_noise() { answers.push("{props.can_be_made(noise)}") }
+  for room in Room.all {
+    for accident in Accident.all { answers.push(digits(accident.heard_from(room))) }
+    for machine in Machine.all { answers.push(digits(machine.heard_from(room))) }
+  }
+
   for day in 0..=calendar.last_day {
     answers.push(calendar.date(day))
     answers.push(machines.working_on(day).map(it => digits(it.noise)) else "quiet")
@@ -69,6 +75,7 @@ fn game_answers(rescue: Rescue, seed: u32) -> List<Text> {
 fn scripted_move(seed: Int, step: Int) -> Move {
   if step % (4 + seed % 4) == 3 { return :next_day }
   if step % 11 == seed { return :settle }
+  if step % 13 == seed + 2 { return :move_bed }
   :practice(Noise((step / 3 + seed) % 6, step * 7 / 5 % (1 + seed % 6), (step + step / 7) % 4))
 }
 

@@ -8,23 +8,29 @@ import ./noise { Noise }
 import ./props { can_be_made }
 import ./reaction { Reaction }
 import ./rescue { Rescue }
+import ./room { Room }
 import ./signs { signs_of }
 
 pub const turns_a_day = 4
 
 pub type Turns = Int where 0 <= it <= turns_a_day
 
-pub type Move = practice(Noise) | settle | next_day
+pub type Move = practice(Noise) | settle | move_bed | next_day
 pub Move is Json
 
-pub data Entry { day: Day, source: Source, noise: Noise, reaction: Reaction }
+// The noise is as he heard it, from the room that he was in.
+pub data Entry { day: Day, room: Room, source: Source, noise: Noise, reaction: Reaction }
 
 pub type Game {
   pub readonly seed: u32,
   pub readonly dog: Dog,
   pub readonly day: Day = 0,
   pub readonly turns_left: Turns = turns_a_day,
+  pub readonly room: Room = :living_room,
   pub readonly diary: List<Entry> = [],
+
+  // Where he was each morning, even if it was a quiet one.
+  pub readonly woke_in: List<Room> = [:living_room],
   pub readonly last_move: Move? = none,
 }
   // The diary has every noise that he has heard here, in the order that he heard them.
@@ -32,6 +38,17 @@ pub type Game {
     == @dog.memories
   claim every entry in @diary { entry.day <= @day }
   claim every i in 1..@diary.size { @diary[i - 1].day <= @diary[i].day }
+
+  // A morning's noises are written down as they sounded from the room that he woke in.
+  claim @woke_in.size == @day + 1
+  claim every entry in @diary {
+    match entry.source {
+      :practice => true
+      :accident(it) =>
+        entry.room == @woke_in[entry.day] and entry.noise == it.heard_from(entry.room)
+      :machine(it) => entry.room == @woke_in[entry.day] and entry.noise == it.heard_from(entry.room)
+    }
+  }
 
   // Each machine is heard just once on each of its mornings so far, and on no other day.
   claim every machine: Machine {
@@ -66,7 +83,7 @@ spec fn is_bad_sign(entry: Entry, day: Day) -> Bool {
 
 pub fn Game.new(rescue: Rescue, seed: u32) -> Game {
   claim result.seed == seed and result.dog == Dog(rescue) and result.diary.is_empty()
-  claim result.day == 0 and result.turns_left == 4
+  claim result.day == 0 and result.turns_left == 4 and result.room == :living_room
 
   Game { seed, dog: Dog(rescue) }
 }
@@ -82,7 +99,7 @@ pub fn Game.allows(self, move: Move) -> Bool {
   if @is_over() { return false }
   match move {
     :practice(noise) => @turns_left > 0 and can_be_made(noise)
-    :settle => @turns_left > 0
+    :settle | :move_bed => @turns_left > 0
     :next_day => true
   }
 }
@@ -95,9 +112,13 @@ pub fn Game.play(edit self, move: Move) {
     match move {
       :practice(noise) => has_practiced(old self, self, noise)
       :settle => has_settled(old self, self)
+      :move_bed => has_moved_bed(old self, self)
       :next_day => has_begun_next_day(old self, self)
     }
   }
+
+  // His bed stays put unless it's moved.
+  claim if move != :move_bed { @room == old @room }
 
   // Practice is only too much if the player went ahead while his signs said to stop.
   claim if move is :practice(_)
@@ -117,11 +138,13 @@ pub fn Game.play(edit self, move: Move) {
 
   // Nothing that's been written in the diary is ever changed.
   claim @diary.size >= old @diary.size and @diary[..old @diary.size] == old @diary
+  claim @woke_in.size >= old @woke_in.size and @woke_in[..old @woke_in.size] == old @woke_in
 
   if not @allows(move) { return }
   match move {
     :practice(noise) => @practice(noise)
     :settle => @settle()
+    :move_bed => @move_bed()
     :next_day => @start_next_day()
   }
 
@@ -140,13 +163,22 @@ spec fn has_practiced(before: Game, after: Game, noise: Noise) -> Bool {
   has_spent_a_turn(before, after)
     and has_taken_in(before.dog, after.dog, Memory { noise, reaction })
     and after.diary
-      == before.diary + [Entry { day: before.day, source: :practice, noise, reaction }]
+      == before.diary
+        + [Entry { day: before.day, room: before.room, source: :practice, noise, reaction }]
 }
 
 spec fn has_settled(before: Game, after: Game) -> Bool {
   has_spent_a_turn(before, after)
     and after.diary == before.diary
     and after.dog == before.dog.between_noises(max(0, before.dog.stress - 20))
+}
+
+// It's no noise and no rest, so he's just as he was, even if he's warning.
+spec fn has_moved_bed(before: Game, after: Game) -> Bool {
+  has_spent_a_turn(before, after)
+    and after.room != before.room
+    and after.diary == before.diary
+    and after.dog == before.dog
 }
 
 spec fn has_spent_a_turn(before: Game, after: Game) -> Bool {
@@ -158,17 +190,31 @@ spec fn has_spent_a_turn(before: Game, after: Game) -> Bool {
 spec fn has_begun_next_day(before: Game, after: Game) -> Bool {
   woken = before.dog.between_noises(max(0, before.dog.stress - 20 * before.turns_left) / 2)
   heard = after.diary[before.diary.size..]
+  room = before.room
   after.day == before.day + 1
+    and after.woke_in == before.woke_in + [room]
     and after.turns_left == 4
     and match (accident_on(before.seed, after.day), working_on(after.day)) {
       (none, none) => heard.size == 0 and after.dog == woken
       (some(accident), none) => heard.size == 1
-        and has_overheard(woken, after.dog, heard[0], :accident(accident), accident.noise)
+        and has_overheard(
+          woken,
+          after.dog,
+          heard[0],
+          :accident(accident),
+          accident.heard_from(room),
+        )
       (none, some(machine)) => heard.size == 1
-        and has_overheard(woken, after.dog, heard[0], :machine(machine), machine.noise)
+        and has_overheard(woken, after.dog, heard[0], :machine(machine), machine.heard_from(room))
       (some(accident), some(machine)) => heard.size == 2 and any between: Dog {
-        has_overheard(woken, between, heard[0], :accident(accident), accident.noise)
-          and has_overheard(between, after.dog, heard[1], :machine(machine), machine.noise)
+        has_overheard(woken, between, heard[0], :accident(accident), accident.heard_from(room))
+          and has_overheard(
+            between,
+            after.dog,
+            heard[1],
+            :machine(machine),
+            machine.heard_from(room),
+          )
       }
     }
     and every entry in heard { entry.day == after.day }
@@ -185,7 +231,7 @@ fn Game.practice(edit self, noise: Noise) {
   claim @diary.last() is some(entry) and entry.source == :practice and entry.noise == noise
 
   reaction = @dog.practice(noise)
-  @diary.push(Entry { day: @day, source: :practice, noise, reaction })
+  @diary.push(Entry { day: @day, room: @room, source: :practice, noise, reaction })
   @turns_left -= 1
 }
 
@@ -193,6 +239,13 @@ fn Game.settle(edit self) {
   require @turns_left > 0
 
   @dog.settle()
+  @turns_left -= 1
+}
+
+fn Game.move_bed(edit self) {
+  require @turns_left > 0
+
+  @room = @room.other()
   @turns_left -= 1
 }
 
@@ -204,17 +257,18 @@ fn Game.start_next_day(edit self) {
   @dog.sleep()
   @day += 1
   @turns_left = turns_a_day
+  @woke_in.push(@room)
   if accident_on(@seed, @day) is some(accident) {
-    @diary.push(overhear(edit @dog, @day, :accident(accident), accident.noise))
+    @diary.push(overhear(edit @dog, @day, @room, :accident(accident), accident.heard_from(@room)))
   }
 
   if working_on(@day) is some(machine) {
-    @diary.push(overhear(edit @dog, @day, :machine(machine), machine.noise))
+    @diary.push(overhear(edit @dog, @day, @room, :machine(machine), machine.heard_from(@room)))
   }
 }
 
-fn overhear(edit dog: Dog, day: Day, source: Source, noise: Noise) -> Entry {
-  Entry { day, source, noise, reaction: dog.overhear(noise) }
+fn overhear(edit dog: Dog, day: Day, room: Room, source: Source, noise: Noise) -> Entry {
+  Entry { day, room, source, noise, reaction: dog.overhear(noise) }
 }
 
 pub fn replay(rescue: Rescue, seed: u32, moves: [Move]) -> Game {

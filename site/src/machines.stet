@@ -1,6 +1,7 @@
 // The machines on the notice. One arrives every Monday, and works each morning of that week.
 import ./calendar { Day, days_a_week, last_day }
 import ./noise { Noise }
+import ./room { Room }
 
 pub table Machine | title: Str    | day: Day | noise: Noise {
   generator       | "Generator"   | 3        | Noise(4, 1, 1)
@@ -35,6 +36,16 @@ pub fn next_after(day: Day) -> Machine? {
   }
 
   Machine.all.first_where(machine => machine.day > day)
+}
+
+// The pile driver shakes the whole house, so the kitchen is no escape from it.
+pub fn Machine.heard_from(self, room: Room) -> Noise {
+  claim (result.depth, result.suddenness) == (@noise.depth, @noise.suddenness)
+  claim result.distance - @noise.distance
+    == if room == :kitchen and self != :pile_driver { 1 } else { 0 }
+
+  if room == :living_room or self == :pile_driver { return @noise }
+  Noise { ..@noise, distance: @noise.distance + 1 }
 }
 
 // Its place on the notice, counted from 1.

@@ -1,5 +1,6 @@
 // A plain version of the whole game, which shares no rule and no number with the real one. Many
 // claims take their numbers from the code, so this is what notices when one is changed.
+import ./calendar { Day }
 import ./chart { Mark }
 import ./game { Entry, Game, Move }
 import ./machines { Machine }
@@ -8,6 +9,7 @@ import ./noise { Noise }
 import ./owners { Owner }
 import ./reaction { Reaction }
 import ./rescue { Rescue }
+import ./room { Room }
 
 // It keeps a figure for every noise, where the real dog keeps his memories.
 type Model {
@@ -15,6 +17,8 @@ type Model {
   figures: Map<Noise, Int> = Map(),
   stress: Int = 0,
   is_warning: Bool = false,
+  is_in_kitchen: Bool = false,
+  kitchen_mornings: List<Int> = [],
   day: Int = 0,
   turns_used: Int = 0,
   diary: List<Entry> = [],
@@ -76,7 +80,16 @@ fn Model.hear(edit self, source: Source, noise: Noise) {
   @spread(noise, lesson)
   @stress = (@stress + strain).clamp(0, 100)
   @is_warning = pressure >= 60
-  @diary.push(Entry { day: @day, source, noise, reaction })
+  room: Room = if @is_in_kitchen { :kitchen } else { :living_room }
+  @diary.push(Entry { day: @day, room, source, noise, reaction })
+}
+
+// From the kitchen, it's this many steps further off.
+fn Model.overhear(edit self, source: Source, noise: Noise, further: Int) {
+  @hear(source, Noise {
+    ..noise,
+    distance: noise.distance + (if @is_in_kitchen { further } else { 0 }),
+  })
 }
 
 fn Model.play(edit self, move: Move) {
@@ -92,17 +105,26 @@ fn Model.play(edit self, move: Move) {
       @is_warning = false
       @turns_used += 1
     }
+    :move_bed => {
+      @is_in_kitchen = not @is_in_kitchen
+      @turns_used += 1
+    }
     :next_day => {
       @stress = max(0, @stress - 20 * (4 - @turns_used)) / 2
       @is_warning = false
       @turns_used = 0
       @day += 1
+      if @is_in_kitchen { @kitchen_mornings.push(@day) }
 
       // The dice are the one thing that's shared. mornings.tests pins what they bring.
-      if accident_on(@seed, @day) is some(accident) { @hear(:accident(accident), accident.noise) }
+      if accident_on(@seed, @day) is some(accident) {
+        is_kitchen_noise = ["kettle", "washer", "spoon"].has(accident.name)
+        @overhear(:accident(accident), accident.noise, if is_kitchen_noise { -1 } else { 0 })
+      }
+
       if @day >= 3 {
         machine = Machine.all[@day / 3 - 1]
-        @hear(:machine(machine), machine.noise)
+        @overhear(:machine(machine), machine.noise, if @day < 18 { 1 } else { 0 })
       }
     }
   }
@@ -128,7 +150,10 @@ fn expect_same_game(rescue: Rescue, seed: u32, moves: [Move]) {
     expect game.diary == model.diary
     expect game.dog.stress == model.stress and game.dog.is_warning() == model.is_warning
     expect game.day == model.day and game.turns_left == 4 - model.turns_used
+    expect (game.room == :kitchen) == model.is_in_kitchen
   }
+
+  for day, room in game.woke_in { expect (room == :kitchen) == model.kitchen_mornings.has(day) }
 
   for noise, _ in model.figures {
     expect game.dog.unease(noise) == model.unease(noise)
@@ -142,6 +167,20 @@ fn expect_same_game(rescue: Rescue, seed: u32, moves: [Move]) {
 }
 
 test "any moves give the same game as the model" (rescue: Rescue, seed: u32, moves: List<Move>) {
+  expect_same_game(rescue, seed, moves)
+}
+
+test "so do whole games, with his bed moved on any days" (
+  rescue: Rescue,
+  seed: u32,
+  days: List<Day>,
+) {
+  var moves = List<Move>()
+  for day in 0..18 {
+    if days.has(day) { moves.push(:move_bed) }
+    moves.push(:next_day)
+  }
+
   expect_same_game(rescue, seed, moves)
 }
 

@@ -3,6 +3,7 @@ import random
 import ./calendar { Day }
 import ./machines { Machine }
 import ./noise { Noise }
+import ./room { Room }
 
 // When a morning brings two noises, the second sounds and spreads this long after the first.
 pub const gap_between_noises = 1s
@@ -20,6 +21,16 @@ pub table Accident | title: Str                       | noise: Noise {
   gate             | "The wind bangs the gate"        | Noise(2, 5, 3)
   sneeze           | "You sneeze"                     | Noise(2, 3, 1)
   book             | "A book slides off the sofa"     | Noise(3, 3, 1)
+}
+
+// Three of them happen in the kitchen.
+pub fn Accident.heard_from(self, room: Room) -> Noise {
+  claim (result.depth, result.suddenness) == (@noise.depth, @noise.suddenness)
+  claim @noise.distance - result.distance
+    == if room == :kitchen and self is :kettle | :washer | :spoon { 1 } else { 0 }
+
+  if room == :living_room or self is not :kettle | :washer | :spoon { return @noise }
+  Noise { ..@noise, distance: @noise.distance - 1 }
 }
 
 pub type Source = practice | accident(Accident) | machine(Machine)

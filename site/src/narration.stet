@@ -1,7 +1,7 @@
 // What the page says is happening, and what a trainer would advise. The advice goes only by what
 // the player can see, so it gives away nothing that the dog doesn't.
 import ./calendar
-import ./game { Game, turns_a_day }
+import ./game { Game }
 import ./machines { Machine }
 import ./reaction { reaction_to }
 import ./signs { signs_of }
@@ -14,7 +14,12 @@ pub fn story(game: Game) -> Text {
   })
 
   if not tellings.is_empty() { return tellings.join(" ") }
-  if game.turns_left < turns_a_day { return "{name} has a quiet while with something to chew." }
+  if game.last_move == :move_bed {
+    moved = "You move {name}'s bed to the {game.room.title}."
+    return if game.dog.is_warning() { "{moved} He's still upset by the last noise." } else { moved }
+  }
+
+  if game.last_move == :settle { return "{name} has a quiet while with something to chew." }
   if game.day == 0 {
     return "{name} has found his bed, and is wondering what sort of house this is."
   }

@@ -116,5 +116,8 @@ test "the story tells of the last thing that happened" {
   expect story(replay(:biscuit, 1, [hum]))
     == "Teapot lid, slid, far off. Biscuit sleeps right through it."
   expect story(replay(:biscuit, 1, [hum, :settle])).starts_with("Biscuit has a quiet while")
+  expect story(replay(:biscuit, 1, [hum, :move_bed])) == "You move Biscuit's bed to the kitchen."
+  expect story(replay(:biscuit, 1, [:move_bed, slam, :move_bed]))
+    == "You move Biscuit's bed to the living room. He's still upset by the last noise."
   expect story(replay(:pepper, 2, [:next_day, hum, :next_day])) == "Saturday begins quietly."
 }

@@ -43,7 +43,7 @@ test "however a warning arrives, no move is taken until there's been time to see
   for _ in 0..4 {
     tab.press_in("Push on anyway", "enter")
     expect text_of(tab, ".turns") == turns
-    expect tab.count(css(".moves [aria-disabled=true]")) == 3
+    expect tab.count(css(".moves [aria-disabled=true]")) == 4
     wait(400ms)
   }
 

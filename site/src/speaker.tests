@@ -56,6 +56,15 @@ test "an accident sounds first, and then the machine" with test_tabs, Speaker = 
     == [(voice_of(bottles), 0s), (voice_of(generator), 1s)]
 }
 
+test "moving his bed makes no sound, and the next morning's is as he hears it"
+    with test_tabs, Speaker = SilentSpeaker {} {
+  tab = open_game(:pepper, 7, [:practice(Noise(3, 5, 0))])
+  tab.click("Sound")
+  for button in ["Move his bed", "End the day"] { press(tab, button) }
+  washer = Noise(4, 1, 1)
+  expect Speaker.sound.calls.map(call => call.args.voice) == [voice_of(washer)]
+}
+
 test "a move that's refused makes no sound" with test_tabs, Speaker = SilentSpeaker {} {
   tab = open_game(:pepper, 2)
   tab.click("Sound")

@@ -80,7 +80,7 @@ test "a noise that's further off is drawn further from him" {
     ("Beside him", 632), ("Close by", 716), ("A room away", 828), ("Far off", 946),
   ] {
     tab.click(place)
-    press(tab, css(".moves button:first-child"))
+    press(tab, css(".moves button:first-of-type"))
     expect tab.attribute(css(".burst"), "transform") == "translate({x} 290)"
   }
 }

@@ -35,6 +35,7 @@ view DayPage(game: Game, day: Day) {
   entries = game.diary.filter(entry => entry.day == day)
 
   <h4>"{calendar.weekday(day)}, {calendar.date(day)}"</h4>
+  if game.woke_in[day] == :kitchen { <p class="where">"In the kitchen this morning."</p> }
   if entries.is_empty() {
     <p class="blank">
       if day == game.day { "Nothing yet today." } else { "A quiet day." }

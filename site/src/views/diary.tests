@@ -1,5 +1,5 @@
 import test_tabs { css }
-import ../game
+import ../game { Move }
 import ../helpers { choose, open_game, press, text_of }
 import ../owners { Owner }
 
@@ -60,4 +60,23 @@ test "every line is under its own date, with how he took it" {
 
   tab = open_game(:biscuit, 5, moves)
   expect tab.texts(css(".diary :is(h4, .what, .verdict)")) == expected
+}
+
+test "the diary says which mornings he was in the kitchen, even a quiet one" {
+  // He's only moved back after Saturday's morning, and only visits the kitchen on the next Monday.
+  moves: List<Move> = [
+    :move_bed, :next_day, :next_day, :move_bed, :next_day, :move_bed, :move_bed, :next_day,
+  ]
+  tab = open_game(:pepper, 2, moves)
+  expect tab.texts(css(".diary :is(h4, .where, .blank)")) == [
+    "Monday, March 1",
+    "A quiet day.",
+    "Wednesday, March 3",
+    "In the kitchen this morning.",
+    "Saturday, March 6",
+    "In the kitchen this morning.",
+    "A quiet day.",
+    "Monday, March 8",
+    "Wednesday, March 10",
+  ]
 }

@@ -1,4 +1,4 @@
-// The three things that the player can do with a turn.
+// The three things that the player can do with a turn, and ending the day.
 import icons { Icon }
 import ../game { Game, Move, turns_a_day }
 import ../session
@@ -8,6 +8,10 @@ pub view Moves(game: Game) {
   has_turns = game.turns_left > 0
 
   <div class="moves">
+    <p class="turns">
+      for turn in 0..turns_a_day { <i class.spent={turn >= game.turns_left}></i> }
+      <span>"{game.turns_left.with_noun("turn", "turns")} left"</span>
+    </p>
     <MoveButton
       game={game}
       move={:practice(session.plan)}
@@ -26,10 +30,10 @@ pub view Moves(game: Game) {
       <Icon name={icons.bone}/>
       "Let him settle"
     </MoveButton>
-    <p class="turns">
-      for turn in 0..turns_a_day { <i class.spent={turn >= game.turns_left}></i> }
-      <span>"{game.turns_left.with_noun("turn", "turns")} left"</span>
-    </p>
+    <MoveButton game={game} move={:move_bed} is_advised={false}>
+      <Icon name={icons.arrow_left_right}/>
+      "Move his bed"
+    </MoveButton>
     <MoveButton game={game} move={:next_day} is_advised={not has_turns}>
       <Icon name={icons.moon}/>
       "End the day"

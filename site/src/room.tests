@@ -1,0 +1,62 @@
+import test_tabs { BrowserTab, css }
+import ./game { Move }
+import ./helpers { choose, open_game, press, signs, text_of }
+import ./machines { Machine }
+import ./mornings { Accident }
+
+with test_tabs
+
+// The diary's last lines, for noises that nobody arranged.
+fn last_lines(tab: BrowserTab, count: Int) -> List<Text> {
+  parts = tab.texts(css(".diary .unplanned :is(.what, small, .verdict)"))
+  lines = parts.chunks(3).map(line => line.join(" | "))
+  lines[lines.size - count..]
+}
+
+test "from the kitchen, five machines are further off and three accidents are closer" {
+  expect Machine.all.map(it => "{it.heard_from(:kitchen).distance}").join(" ") == "2 2 3 2 2 1"
+  expect Accident.all.map(it => "{it.heard_from(:kitchen).distance}").join(" ")
+    == "1 3 1 3 3 2 1 3 3 1 1"
+}
+
+test "moving his bed is no noise and no rest, so a warning still stands" {
+  tab = open_game(:biscuit, 1)
+  choose(tab, "Stockpot lid", "Dropped", "Beside him")
+  for button in ["Make the noise", "Move his bed"] { press(tab, button) }
+  expect text_of(tab, ".turns") == "2 turns left" and text_of(tab, ".total") == "1 noise"
+  expect signs(tab) == ["Pinned flat", "Tucked under", "Sniffs, leaves it"]
+  expect tab.count(css(".burst")) == 0
+  press(tab, "Push on anyway")
+  expect text_of(tab, ".diary .verdict") == "Warning | Too much"
+}
+
+test "the stone saw is a room away from the kitchen" {
+  tab = open_game(:pepper, 7, List.filled(5, Move.next_day) + List.filled(3, Move.settle))
+  press(tab, "Move his bed")
+  expect tab.is_disabled("Move his bed")
+  press(tab, "End the day")
+  expect last_lines(tab, 1)
+    == ["The stone saw starts up | From the site: shrill, sharp, a room away | Watchful"]
+}
+
+test "the kitchen has its own noises, and his signs go by the morning's later noise" {
+  tab = open_game(:pepper, 7)
+  for button in ["Move his bed", "End the day", "End the day"] { press(tab, button) }
+  [washer, motorbike] = last_lines(tab, 2) else panic("two lines")
+  expect washer == "The washing machine spins | By accident: deep, soft, close by | Warning"
+  expect motorbike.starts_with("A motorbike tears past | By accident: low, brisk, far off")
+  for _ in 2..7 { press(tab, "End the day") }
+  expect text_of(tab, ".today") == "Wednesday, March 17"
+  expect text_of(tab, ".story")
+    == "You sneeze. Pepper shrinks back and licks his nose. That's a warning. The stone saw starts up. Pepper goes still and listens, then lets it pass."
+  expect signs(tab)[1] == "Stiff and still"
+  choose(tab, "Stockpot lid", "Dropped", "Beside him")
+  press(tab, "Make the noise")
+  expect tab.texts(css(".diary .verdict")).last() == "Warning"
+}
+
+test "the kitchen is no escape from the pile driver" {
+  tab = open_game(:pepper, 7, [Move.move_bed] + List.filled(18, Move.next_day))
+  expect last_lines(tab, 1)
+    == ["The pile driver starts up | From the site: very deep, explosive, close by | Too much"]
+}
