@@ -5,6 +5,7 @@ import ../machines { Machine }
 import ../mornings { gap_between_noises }
 import ../noise { Distance, Noise }
 import ../props
+import ../room { Room }
 import ../signs { signs_of }
 import ../words
 import ./backdrop { Fence, Garden, House, SiteGround }
@@ -13,17 +14,27 @@ import ./machine_art { MachineArt }
 import ./prop_art { PropArt }
 import ./ripples { Halo, Ripples }
 
-const dog_x = 436
+table dog_x(room: Room) -> Int {
+  :living_room => 436
+  :kitchen     => 700
+}
 
-// Where a noise stands for each distance: by his bed, across the room, in the kitchen or outside.
-fn spot_x(distance: Distance) -> Int { [632, 716, 828, 946][distance] }
+// Where a noise stands for each distance: by his bed, across the room, in the other room or
+// outside.
+table spot_x(room: Room, distance: Distance) -> Int {
+  :living_room | _ => [632, 716, 828, 946][distance]
+  :kitchen     | _ => [514, 436, 328, 52][distance]
+}
 
 fn machine_x(machine: Machine) -> Int { 220 - 45 * machine.noise.distance }
 
 fn origin_of(entry: Entry) -> (Int, Int) {
   match entry.source {
-    :practice => (spot_x(entry.noise.distance), 290)
-    :accident(_) => (spot_x(entry.noise.distance), 170)
+    :practice => (spot_x(entry.room, entry.noise.distance), 290)
+    // This one is over the site, so it has to clear the machine's ripple.
+    :accident(_) if entry.room == :kitchen and entry.noise.distance == 3 =>
+      (spot_x(:kitchen, 3), 108)
+    :accident(_) => (spot_x(entry.room, entry.noise.distance), 170)
     :machine(machine) => (machine_x(machine) - 30, 230)
   }
 }
@@ -37,7 +48,7 @@ pub view Scene(game: Game, plan: Noise) {
     viewBox="0 0 1000 400"
     preserveAspectRatio="xMidYMax slice"
     role="img"
-    aria-label="{game.dog.rescue.title} in his bed, next door to the building site"
+    aria-label="{game.dog.rescue.title} in his bed in the {game.room.title}, next door to the building site"
   >
     <rect class="sky" width="1000" height="400"/>
     <circle class="sun" r="22"/>
@@ -53,9 +64,9 @@ pub view Scene(game: Game, plan: Noise) {
     }
     <Fence/>
     <Garden/>
-    <House/>
-    if not game.is_over() { <Stool plan={plan}/> }
-    <g transform="translate({dog_x} 372) scale(0.98)">
+    <House room={game.room}/>
+    if not game.is_over() { <Stool room={game.room} plan={plan}/> }
+    <g transform="translate({dog_x(game.room)} 372) scale(0.98)">
       <DogArt rescue={game.dog.rescue} signs={signs_of(game.dog)}/>
     </g>
     for i, entry in game.just_heard() key (game.diary.size, i) {
@@ -64,8 +75,8 @@ pub view Scene(game: Game, plan: Noise) {
   </svg>
 }
 
-view Stool(plan: Noise) {
-  <g class="stool" style.transform="translate({spot_x(plan.distance)}px, 290px)">
+view Stool(room: Room, plan: Noise) {
+  <g class="stool" style.transform="translate({spot_x(room, plan.distance)}px, 290px)">
     <ellipse cy="72" rx="32" ry="5" fill="#3a2a1a" opacity="0.14"/>
     <Halo noise={plan} radius={46.0}/>
     <path
@@ -87,7 +98,7 @@ view Burst(entry: Entry, delay: Duration) {
     class.pounding={entry.source == :machine(:pile_driver)}
     transform="translate({x} {y})"
   >
-    <Ripples noise={entry.noise} reach={F64((x - dog_x).abs() + 140)} delay={delay}/>
+    <Ripples noise={entry.noise} reach={F64((x - dog_x(entry.room)).abs() + 140)} delay={delay}/>
     // A still ripple shows even with reduced motion. A practice has one on its stool already.
     match entry.source {
       :practice => {}

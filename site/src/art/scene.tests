@@ -1,4 +1,4 @@
-import test_tabs { css }
+import test_tabs { BrowserTab, css }
 import ../game { Move }
 import ../helpers { choose, open_game, press, text_of }
 import ./ripple_shape { ring }
@@ -82,6 +82,43 @@ test "a noise that's further off is drawn further from him" {
     tab.click(place)
     press(tab, css(".moves button:first-of-type"))
     expect tab.attribute(css(".burst"), "transform") == "translate({x} 290)"
+  }
+}
+
+fn is_inside(tab: BrowserTab, thing: Str, room: Str) -> Bool {
+  (inner, outer) = (tab.bounding_box(css(".scene {thing}")), tab.bounding_box(css(".scene {room}")))
+  outer.x < inner.x and inner.x + inner.width < outer.x + outer.width
+}
+
+test "he's drawn in the room that his bed is in, overnight and after a reload too" {
+  tab = open_game(:pepper, 7)
+  expect is_inside(tab, ".dog", ".living-room")
+  for button in ["Move his bed", "End the day"] { press(tab, button) }
+  tab.reload()
+  expect is_inside(tab, ".dog", ".kitchen")
+  expect tab.attribute(css(".scene"), "aria-label")
+    == "Pepper in his bed in the kitchen, next door to the building site"
+  press(tab, "Move his bed")
+  expect is_inside(tab, ".dog", ".living-room")
+}
+
+test "in the kitchen too, a practice is drawn at its distance from him" {
+  tab = open_game(:pepper, 1, [:move_bed, :next_day])
+  var last_x = tab.bounding_box(css(".scene .dog")).x
+  for (place, x, rooms) in [
+    ("Beside him", 514, (true, false)),
+    ("Close by", 436, (true, false)),
+    ("A room away", 328, (false, true)),
+    ("Far off", 52, (false, false)),
+  ] {
+    tab.click(place)
+    press(tab, css(".moves button:first-of-type"))
+    expect tab.attribute(css(".burst"), "transform") == "translate({x} 290)"
+    seat = ".stool > rect"
+    expect (is_inside(tab, seat, ".kitchen"), is_inside(tab, seat, ".living-room")) == rooms
+    seen = tab.bounding_box(css(seat))
+    expect seen.x + seen.width < last_x
+    last_x = seen.x
   }
 }
 
