@@ -13,6 +13,7 @@
   --ink: #33261f;
   --soft-ink: #6d5c4d;
   --site: #f6c64f;
+  --star: #c98a08;
 
   /* Each reaction has one color, wherever it's shown. */
   --asleep: #35609f;

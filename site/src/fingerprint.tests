@@ -8,7 +8,7 @@ import codec
 import sha256
 import ./calendar
 import ./chart
-import ./game { Game, Move }
+import ./game { Entry, Game, Move }
 import ./machines { Machine }
 import ./mornings { Accident, accident_on }
 import ./noise { Noise, every_noise }
@@ -18,6 +18,7 @@ import ./rescue { Rescue }
 import ./room { Room }
 import ./saving
 import ./signs { signs_of }
+import ./stars
 
 test "if the rules have changed, saving.rules_mark has to change to their new fingerprint" {
   var answers = table_answers()
@@ -35,7 +36,14 @@ fn table_answers() -> List<Text> {
   for noise in every_noise() { answers.push("{props.can_be_made(noise)}") }
   for room in Room.all {
     for accident in Accident.all { answers.push(digits(accident.heard_from(room))) }
-    for machine in Machine.all { answers.push(digits(machine.heard_from(room))) }
+    for machine in Machine.all {
+      noise = machine.heard_from(room)
+      answers.push(digits(noise))
+      for reaction in Reaction.all {
+        entry = Entry { day: machine.day, room, source: :machine(machine), noise, reaction }
+        answers.push("{stars.earned_by(entry)}")
+      }
+    }
   }
 
   for day in 0..=calendar.last_day {
@@ -56,7 +64,7 @@ fn game_answers(rescue: Rescue, seed: u32) -> List<Text> {
     game.play(scripted_move(Int(seed), step))
     step += 1
     signs = signs_of(game.dog)
-    answers.push("{game.day} {game.turns_left} {game.dog.stress}")
+    answers.push("{game.day} {game.turns_left} {game.dog.stress} {stars.total(game)}")
     answers.push("{Int(signs.ears)} {Int(signs.tail)} {Int(signs.appetite)}")
   }
 

@@ -10,6 +10,7 @@ import ./owners { Owner }
 import ./reaction { Reaction }
 import ./rescue { Rescue }
 import ./room { Room }
+import ./stars
 
 // It keeps a figure for every noise, where the real dog keeps his memories.
 type Model {
@@ -19,6 +20,7 @@ type Model {
   is_warning: Bool = false,
   is_in_kitchen: Bool = false,
   kitchen_mornings: List<Int> = [],
+  stars: Int = 0,
   day: Int = 0,
   turns_used: Int = 0,
   diary: List<Entry> = [],
@@ -80,6 +82,10 @@ fn Model.hear(edit self, source: Source, noise: Noise) {
   @spread(noise, lesson)
   @stress = (@stress + strain).clamp(0, 100)
   @is_warning = pressure >= 60
+  if source is :machine(_) and pressure < 60 {
+    @stars += if @day == 18 { 10 - 2 * (pressure / 20) } else if @is_in_kitchen { 1 } else { 2 }
+  }
+
   room: Room = if @is_in_kitchen { :kitchen } else { :living_room }
   @diary.push(Entry { day: @day, room, source, noise, reaction })
 }
@@ -150,7 +156,7 @@ fn expect_same_game(rescue: Rescue, seed: u32, moves: [Move]) {
     expect game.diary == model.diary
     expect game.dog.stress == model.stress and game.dog.is_warning() == model.is_warning
     expect game.day == model.day and game.turns_left == 4 - model.turns_used
-    expect (game.room == :kitchen) == model.is_in_kitchen
+    expect (game.room == :kitchen) == model.is_in_kitchen and stars.total(game) == model.stars
   }
 
   for day, room in game.woke_in { expect (room == :kitchen) == model.kitchen_mornings.has(day) }

@@ -5,7 +5,7 @@ import ./game { Move }
 import ./rescue { Rescue }
 
 // Stands for today's rules. When they change, fingerprint.tests fails and says what to write here.
-pub const rules_mark = "80a2c662df90fac2"
+pub const rules_mark = "3a4a979bd1c80693"
 
 // The first saves didn't say which rules they were played under.
 pub data Adoption { rescue: Rescue, seed: u32, moves: List<Move> = [], rules: Text? = none }

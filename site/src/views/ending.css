@@ -1,5 +1,10 @@
 .ending { display: grid; flex: 1; align-content: space-evenly; gap: 0.5rem; margin: 0; padding: 0.8rem 1rem; }
 h2 { font-size: 1.8rem; outline: none; }
+h3 { font-size: 1.3rem; }
+h3::before, b::before { content: "★ " / ""; color: var(--star); }
+ul { display: grid; grid-template-columns: repeat(6, minmax(0, 1fr)); gap: 0.3rem; margin: 0.2rem 0 0; padding: 0; }
+li { display: grid; padding: 0.2rem 0.5rem; border-radius: 8px; background: #fcefc7; line-height: 1.3; }
+li span { color: var(--soft-ink); font-size: 0.8rem; }
 dl { display: grid; grid-template-columns: repeat(auto-fit, minmax(9rem, 1fr)); gap: 0.5rem; margin: 0; }
 dl div { display: flex; flex-direction: column-reverse; justify-content: start; padding: 0.4rem 0.7rem; border-radius: 8px; background: var(--desk); }
 dt { margin: 0; color: var(--soft-ink); font-size: 0.8rem; font-weight: 400; }
@@ -8,3 +13,7 @@ footer { display: flex; flex-wrap: wrap; align-items: center; gap: 0.6rem 2rem; 
 label { flex: 1 1 16rem; gap: 0.1rem; font-weight: 400; }
 input { width: 100%; }
 button { min-height: 2.7rem; }
+
+@media (max-width: 600px) {
+  ul { grid-template-columns: repeat(3, minmax(0, 1fr)); }
+}

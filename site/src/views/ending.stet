@@ -2,8 +2,10 @@
 import ../calendar { Day, last_day }
 import ../chart
 import ../game { Game }
+import ../machines { Machine }
 import ../reaction { Reaction }
 import ../signs { Ears, signs_of }
+import ../stars { most_stars }
 
 table headline(reaction: Reaction) -> Str {
   :asleep   => "He slept through the pile driver"
@@ -32,6 +34,17 @@ pub view Ending(game: Game, edit looked_at: Day, on.leave) {
   <section class="ending" aria-label="How it ended">
     <h2 tabindex="-1" autofocus>{headline(reaction)}</h2>
     <p>{epilogue(reaction, signs_of(game.dog).ears)}</p>
+    <div class="stars">
+      <h3>"{stars.total(game)} of {most_stars} stars"</h3>
+      <ul>
+        for machine in Machine.all {
+          <li>
+            <span>{machine.title}</span>
+            <b>"{stars.from_machine(game, machine)} of {stars.most_from(machine)}"</b>
+          </li>
+        }
+      </ul>
+    </div>
     <dl>
       <Figure title="Noises he can sleep through" count={chart.count_marked(game, :sleeps)}/>
       <Figure title="Calm practices" count={practices.count(entry => entry.reaction.is_calm())}/>

@@ -23,6 +23,7 @@ test "a careful owner's dog sleeps through it, and the map can be leafed back to
   tab = open_game(:pepper, 4, owners.moves_of(:careful, :pepper, 4))
   expect text_of(tab, ".ending h2") == "He slept through the pile driver"
   expect text_of(tab, ".story") == "The pile driver starts up. Pepper sleeps right through it."
+  expect text_of(tab, ".stars li:last-child b") == "10 of 10"
   at_the_end = tab.count(css(".ring.mark-sleeps"))
   expect tab.texts(css(".ending dd"))[0] == "{at_the_end}"
 
@@ -77,6 +78,18 @@ test "sleeping, curious and watchful practices all count as calm" {
   tab = open_game(:pepper, 1, practices + List.filled(18, Move.next_day))
   expect tab.texts(css(".diary .verdict"))[..3] == ["Slept", "Curious", "Watchful"]
   expect tab.texts(css(".ending dd"))[1..] == ["3", "0", "0"]
+}
+
+test "the ending has the total, and each machine's stars" {
+  (bed, total, by_machine) = each(
+    (Move.settle, 6, "6 of 6 | 0 of 6 | 0 of 6 | 0 of 6 | 0 of 6 | 0 of 10"),
+    (Move.move_bed, 9, "3 of 6 | 3 of 6 | 0 of 6 | 3 of 6 | 0 of 6 | 0 of 10"),
+  )
+  tab = open_game(:pepper, 7, [bed] + List.filled(18, Move.next_day))
+  expect text_of(tab, ".ending :is(h2, h3)") == "He wasn't ready | {total} of 40 stars"
+  expect text_of(tab, ".stars li span")
+    == "Generator | Stone saw | Digger | Scaffolding | Jackhammer | Pile driver"
+  expect text_of(tab, ".stars li b") == by_machine
 }
 
 test "starting again asks first, and then leaves nothing of the last game" {

@@ -1,13 +1,15 @@
-// The notice from the fence, with how he took each machine that has come.
+// The notice from the fence, with how he took each machine's mornings, and the stars so far.
 import ../art/machine_art { MachineArt }
 import ../calendar
 import ../game { Game }
 import ../machines { Machine }
+import ../stars { most_stars }
 import ../words
 import ./verdict { Verdict }
 
 pub view Notice(game: Game) {
   next = machines.next_after(game.day)
+  working = machines.working_on(game.day)
 
   <section class="notice sheet" aria-label="The notice on the fence">
     <header>
@@ -19,21 +21,37 @@ pub view Notice(game: Game) {
     </header>
     <ol>
       for machine in Machine.all {
-        <li class.next={next == machine}>
+        <li class.next={next == machine} class.working={working == machine}>
           <Thumbnail machine={machine}/>
           <p>
             <strong>{machine.title}</strong>
-            if game.reactions_to(machine).last() is some(reaction) {
-              <Verdict reaction={reaction}/>
+            if working == machine {
+              <span class="at-work">"At work"</span>
             } else {
               <span class="date">{calendar.date(machine.day)}</span>
             }
             <small>{words.qualities(machine.noise)}</small>
           </p>
+          <Mornings game={game} machine={machine}/>
         </li>
       }
     </ol>
+    <p class="score">"{stars.total(game)} of {most_stars} stars"</p>
   </section>
+}
+
+view Mornings(game: Game, machine: Machine) {
+  reactions = game.reactions_to(machine)
+
+  <div class="mornings">
+    for day in machine.day..=machine.last_morning() {
+      if reactions.get(day - machine.day) is some(reaction) {
+        <Verdict reaction={reaction}/>
+      } else {
+        <span class="to-come">{calendar.weekday(day).first_bytes(3)}</span>
+      }
+    }
+  </div>
 }
 
 view Thumbnail(machine: Machine) {

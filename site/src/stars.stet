@@ -1,0 +1,55 @@
+// The stars. Nothing keeps a score: they're counted from the diary each time.
+import ./game { Entry, Game }
+import ./machines { Machine }
+import ./mornings { Source }
+import ./reaction { Reaction }
+import ./room { Room }
+
+pub const most_stars = 40
+
+table stars_for(source: Source, reaction: Reaction, room: Room) -> Int {
+  :practice or :accident(_) | _                  | _            => 0
+  _                         | :warning or :panic | _            => 0
+  :machine(:pile_driver)    | :asleep            | _            => 10
+  :machine(:pile_driver)    | :curious           | _            => 8
+  :machine(:pile_driver)    | :watchful          | _            => 6
+  :machine(_)               | _                  | :living_room => 2
+  :machine(_)               | _                  | :kitchen     => 1
+}
+
+pub fn earned_by(entry: Entry) -> Int {
+  claim (result > 0) == (entry.source is :machine(_) and entry.reaction.is_calm())
+  claim result
+    == if entry.source == :machine(:pile_driver) {
+      [10, 8, 6, 0, 0][Int(entry.reaction)]
+    } else if entry.source is :machine(_) and entry.reaction.is_calm() {
+      if entry.room == :kitchen { 1 } else { 2 }
+    } else {
+      0
+    }
+
+  stars_for(entry.source, entry.reaction, entry.room)
+}
+
+pub fn from_machine(game: Game, machine: Machine) -> Int {
+  claim result == game.diary.filter(entry => entry.source == :machine(machine)).sum(earned_by)
+  claim 0 <= result <= most_from(machine)
+
+  game.diary.sum(entry => if entry.source == :machine(machine) { earned_by(entry) } else { 0 })
+}
+
+pub fn most_from(machine: Machine) -> Int {
+  if machine == :pile_driver { 10 } else { 6 }
+}
+
+claim Machine.all.sum(most_from) == most_stars
+
+pub fn total(game: Game) -> Int {
+  claim result == game.diary.sum(earned_by)
+
+  // The ending's figures add up, and the total is never more than what it's said to be out of.
+  claim result == Machine.all.sum(machine => from_machine(game, machine))
+  claim 0 <= result <= 40
+
+  game.diary.sum(earned_by)
+}
