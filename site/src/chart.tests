@@ -1,4 +1,8 @@
 import ./game { Move, replay }
+import ./machines { Machine }
+import ./mornings { Accident }
+import ./props
+import ./room { Room }
 
 test "the map starts blank" { expect count_marked(Game(:biscuit, 1), :unknown) == 144 }
 
@@ -36,4 +40,12 @@ test "the map leaves out the stress that he's carrying" {
   game = replay(:biscuit, 1, [:practice(hum), :practice(Noise(3, 5, 0))])
   expect game.dog.would_react(hum) == :curious
   expect mark(game, hum) == :sleeps
+}
+
+// README.md has an open question about this.
+test "nothing that he can hear before the pile driver puts it on the map" (room: Room) {
+  noises = every_noise().filter(props.can_be_made)
+    + Accident.all.map(accident => accident.heard_from(room))
+    + Machine.all[..5].map(machine => machine.heard_from(room))
+  expect not noises.any(noise => tells_about(noise, Machine.pile_driver.noise))
 }

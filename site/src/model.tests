@@ -192,7 +192,8 @@ test "so do whole games, with his bed moved on any days" (
 
 // Random moves seldom last six weeks, and never teach him much.
 test "each kind of owner has the same six weeks as in the model" {
-  owner = each(Owner.idle, Owner.reckless, Owner.timid, Owner.careful)
+  owner =
+    each(Owner.idle, Owner.reckless, Owner.timid, Owner.careful, Owner.advised, Owner.kitchen_only)
   for rescue in Rescue.all {
     expect_same_game(rescue, 11, owners.moves_of(owner, rescue, 11))
   }

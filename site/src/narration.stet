@@ -1,7 +1,8 @@
 // What the page says is happening, and what a trainer would advise. The advice goes only by what
 // the player can see, so it gives away nothing that the dog doesn't.
 import ./calendar
-import ./game { Game }
+import ./chart { mark }
+import ./game { Entry, Game }
 import ./machines { Machine }
 import ./reaction { reaction_to }
 import ./signs { signs_of }
@@ -33,6 +34,8 @@ type Advice =
   | too_big_a_step
   | was_not_ready
   | too_much_stress
+  | to_the_kitchen(Machine)
+  | back_to_the_living_room(Machine)
   | off_his_food
   | rest_before(Machine)
   | begin_gently
@@ -40,7 +43,8 @@ type Advice =
   | step_up
   | did_him_good
   | at_his_edge
-  | ready
+  | work_toward(Machine)
+  | ready_for_them_all
 
 pub fn advice(game: Game) -> Text { wording(choose_advice(game)) }
 
@@ -76,6 +80,30 @@ fn choose_advice(game: Game) -> Advice {
   // The player is never told to use a turn that isn't there, or to stop while there are some.
   claim (result is :day_is_done | :fear_has_spread(false)) == (game.turns_left == 0)
 
+  // The bed is advised on just these last turns, whatever else there might be to say.
+  claim every machine: Machine {
+    is_due = game.turns_left == 1
+      and not game.dog.is_warning()
+      and machine != :pile_driver
+      and machine.day <= game.day + 1 <= machine.day + 2
+    marked = mark(game, machine.noise)
+    (result == :to_the_kitchen(machine))
+        == (is_due and game.room == :living_room and marked is :upset | :unknown)
+      and (result == :back_to_the_living_room(machine))
+        == (is_due and game.room == :kitchen and marked is :copes | :sleeps)
+  }
+
+  // He's never sent back to a machine that would upset him even rested.
+  claim if result is :back_to_the_living_room(machine) {
+    game.dog.rested().would_react(machine.heard_from(:living_room)).is_calm()
+  }
+
+  claim if result is :edge_toward(machine) | :work_toward(machine) { machine == next_goal(game) }
+  claim if result == :ready_for_them_all { next_goal(game) is none }
+  claim if result == :step_up {
+    game.diary.last() is some(entry) and entry.source == :practice and entry.reaction == :asleep
+  }
+
   signs = signs_of(game.dog)
   if signs.reaction == :panic { return :fear_has_spread(game.turns_left > 0) }
   if game.turns_left == 0 { return :day_is_done }
@@ -84,24 +112,40 @@ fn choose_advice(game: Game) -> Advice {
     return if game.fresh_entry()?.source == :practice { :too_big_a_step } else { :was_not_ready }
   }
 
-  if signs.appetite is :leaves_it | :turns_away { return :off_his_food }
+  next_day = min(game.day + 1, calendar.last_day)
   if game.turns_left == 1
-      and machines.arriving_on(min(game.day + 1, calendar.last_day)) is some(machine) {
+      and machines.working_on(next_day) is some(machine)
+      and machine != :pile_driver {
+    can_cope = mark(game, machine.noise) is :copes | :sleeps
+    if game.room == :living_room and not can_cope { return :to_the_kitchen(machine) }
+    if game.room == :kitchen and can_cope { return :back_to_the_living_room(machine) }
+  }
+
+  if signs.appetite is :leaves_it | :turns_away { return :off_his_food }
+  if game.turns_left == 1 and machines.arriving_on(next_day) is some(machine) {
     return :rest_before(machine)
   }
 
   if game.diary.is_empty() { return :begin_gently }
-  if game.fresh_entry()?.source is some(:machine(_))
-      and machines.next_after(game.day) is some(next) {
-    return :edge_toward(next)
+  match game.just_heard().last() {
+    some(Entry { source: :machine(_), .. }) =>
+      next_goal(game).map(next => Advice.edge_toward(next)) else :ready_for_them_all
+    some(Entry { source: :practice, reaction: :asleep, .. }) => :step_up
+    some(Entry { reaction: :curious, .. }) => :did_him_good
+    some(Entry { reaction: :watchful, .. }) => :at_his_edge
+    else => next_goal(game).map(next => Advice.work_toward(next)) else :ready_for_them_all
+  }
+}
+
+// The first machine with a morning to come that the map doesn't mark as one he sleeps through.
+fn next_goal(game: Game) -> Machine? {
+  claim every machine: Machine {
+    needs_work = machine.last_morning() > game.day and mark(game, machine.noise) != :sleeps
+    (if result == machine { needs_work })
+      and if needs_work { result is some(goal) and goal.day <= machine.day }
   }
 
-  match signs.reaction {
-    some(:asleep) => :step_up
-    some(:curious) => :did_him_good
-    some(:watchful) => :at_his_edge
-    else => :ready
-  }
+  Machine.all.first_where(it => it.last_morning() > game.day and mark(game, it.noise) != :sleeps)
 }
 
 fn wording(chosen: Advice) -> Text {
@@ -117,6 +161,8 @@ fn wording(chosen: Advice) -> Text {
       "His ears say that he wasn't ready for that noise, even rested. Let him settle."
     :too_much_stress =>
       "His ears say that he'd manage it rested, but his stress tipped him over. Let him settle."
+    :to_the_kitchen(machine) => "He may not be ready for the {machine.title.lower_ascii()} next morning. Move his bed to the kitchen."
+    :back_to_the_living_room(machine) => "The map says that he can manage the {machine.title.lower_ascii()}. Move his bed back, for more stars."
     :off_his_food =>
       "He's off his food, so he's carrying stress, and any noise will seem worse than it is."
     :rest_before(machine) =>
@@ -127,7 +173,8 @@ fn wording(chosen: Advice) -> Text {
     :did_him_good => "That did him good, and noises like it will be easier too."
     :at_his_edge =>
       "That's his edge. He learns most there, but it tires him, so watch his appetite."
-    :ready =>
-      "He's ready when you are. Work toward the next machine's number on the map, a step at a time."
+    :work_toward(next) => "He's ready when you are. Work toward the {next.title.lower_ascii()}, at number {next.number()} on the map, a step at a time."
+    :ready_for_them_all =>
+      "The map says that he'd sleep through each machine that's left, so he's ready for them all."
   }
 }

@@ -1,12 +1,16 @@
 import ./game { Move, replay }
 import ./noise { Noise, every_noise }
 import ./rescue { Rescue }
+import ./owners
 
 // A rested Biscuit sleeps through the hum, is curious about the tinkle, and so on up to the slam.
 const hum = Move.practice(Noise(0, 0, 3))
 const tinkle = Move.practice(Noise(0, 2, 3))
 const clash = Move.practice(Noise(0, 4, 3))
 const slam = Move.practice(Noise(3, 5, 0))
+
+// This is just the generator's noise.
+const tape = Move.practice(Noise(4, 1, 1))
 
 fn advice_after(moves: [Move]) -> Text { advice(replay(:biscuit, 1, moves)) }
 
@@ -104,11 +108,76 @@ test "each calm reaction has its own advice" {
   expect advice_after([hum, hum, hum, hum]).starts_with("That's all for today.")
 }
 
-test "only the last turn before a machine brings a reminder of it" {
+// Pepper on a day of the seed 7, with no practice behind him.
+fn pepper_on(day: Int, moves: List<Move> = []) -> Game {
+  replay(:pepper, 7, List.filled(day, Move.next_day) + moves)
+}
+
+test "only the last turn before a machine arrives brings a reminder of it" {
+  // The washing machine has shown that he can cope with it, so his bed can stay.
   reminder = "The generator comes next. He'll take it best if he goes to bed relaxed."
-  expect advice_after([:next_day, :next_day, :settle, :settle, :settle]) == reminder
-  expect advice_after([:next_day, :next_day, :settle, :settle]) != reminder
-  expect advice_after([:next_day, :settle, :settle, :settle]) != reminder
+  expect advice(pepper_on(2, [:settle, :settle, :settle])) == reminder
+  expect advice(pepper_on(2, [:settle, :settle])) != reminder
+  expect advice(pepper_on(1, [:settle, :settle, :settle])) != reminder
+}
+
+test "the last turn before a machine that's not known, or upsets him, suggests the kitchen" {
+  (day, marked) = each((5, chart.Mark.unknown), (6, chart.Mark.upset))
+  game = pepper_on(day, [:settle, :settle, :settle])
+  expect mark(game, Machine.saw.noise) == marked
+  expect advice(game)
+    == "He may not be ready for the stone saw next morning. Move his bed to the kitchen."
+
+  // It's not yet the last turn, or he's there already, or he's warning.
+  others: [[Move]] = [[:settle, :settle], [:settle, :settle, :move_bed], [:settle, :settle, slam]]
+  for moves in others { expect not advice(pepper_on(day, moves)).contains("his bed") }
+}
+
+test "the last turn in the kitchen before a machine that he can manage suggests moving back" {
+  (day, marked) = each((2, chart.Mark.copes), (4, chart.Mark.sleeps))
+  game = pepper_on(day, [:settle, :settle, :move_bed])
+  expect mark(game, Machine.generator.noise) == marked
+  expect advice(game)
+    == "The map says that he can manage the generator. Move his bed back, for more stars."
+}
+
+test "the kitchen comes before his appetite, and isn't suggested for the pile driver" {
+  stressed = pepper_on(5, [slam, slam, :settle])
+  expect signs_of(stressed.dog).appetite == :turns_away and advice(stressed).contains("kitchen")
+  expect advice(pepper_on(17, [:settle, :settle, :settle]))
+    == "The pile driver comes next. He'll take it best if he goes to bed relaxed."
+}
+
+test "the advice points toward a machine until its last morning" {
+  expect advice(pepper_on(3))
+    == "He coped. Now find the generator on the map, at number 1, and edge toward it."
+  expect advice(pepper_on(5))
+    == "He coped. Now find the stone saw on the map, at number 2, and edge toward it."
+  expect advice(pepper_on(6, [:settle, :settle]))
+    == "He's ready when you are. Work toward the stone saw, at number 2 on the map, a step at a time."
+}
+
+test "it passes over a machine that he'd sleep through" {
+  game = pepper_on(3, [tape, :settle])
+  expect mark(game, Machine.generator.noise) == :sleeps
+  expect advice(game).contains("Work toward the stone saw")
+}
+
+// Nothing that he hears beforehand puts the pile driver on the map (see chart.tests).
+test "the pile driver is left to work on until it has come, and then he's ready for them all" {
+  moves = owners.moves_of(:advised, :pepper, 7)
+  expect advice(replay(:pepper, 7, moves[..5 * 17]))
+    == "He coped. Now find the pile driver on the map, at number 6, and edge toward it."
+  expect advice(replay(:pepper, 7, moves))
+    == "The map says that he'd sleep through each machine that's left, so he's ready for them all."
+}
+
+test "sleeping through an accident brings no step up, and nor does moving his bed" {
+  game = replay(:biscuit, 7, [tape, tape, tape, :next_day])
+  expect game.diary.last() is some(Entry { source: :accident(:washer), reaction: :asleep, .. })
+  expect advice(game).starts_with("He's ready when you are.")
+  expect advice_after([hum]).contains("a step up")
+  expect advice_after([hum, :move_bed]).starts_with("He's ready when you are.")
 }
 
 test "the story tells of the last thing that happened" {

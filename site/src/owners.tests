@@ -1,18 +1,22 @@
 // Ways to play a whole game, each going only by what the page shows.
 import ./chart
 import ./game { Game, Move }
-import ./machines
+import ./machines { Machine }
+import ./narration { advice }
 import ./noise { Noise, every_noise, steps_apart }
 import ./props
 import ./rescue { Rescue }
 import ./signs { signs_of }
 
-pub type Owner = idle | reckless | timid | careful
+// The last three practice as the careful one does, and differ in what they work toward and where
+// they keep his bed.
+pub type Owner = idle | reckless | timid | careful | advised | pile_driver_only | kitchen_only
 
 pub fn moves_of(owner: Owner, rescue: Rescue, seed: u32) -> List<Move> {
-  var game = Game(rescue, seed), moves = List<Move>()
+  var game = Game(rescue, seed), moves = List<Move>(), last_named = Machine.generator
   while not game.is_over() {
-    move = next_move(owner, game)
+    last_named = machine_named(advice(game)) else last_named
+    move = next_move(owner, game, last_named)
     game.play(move)
     moves.push(move)
   }
@@ -20,7 +24,11 @@ pub fn moves_of(owner: Owner, rescue: Rescue, seed: u32) -> List<Move> {
   moves
 }
 
-fn next_move(owner: Owner, game: Game) -> Move {
+fn machine_named(said: Str) -> Machine? {
+  Machine.all.first_where(machine => said.contains("at number {machine.number()}"))
+}
+
+fn next_move(owner: Owner, game: Game, last_named: Machine) -> Move {
   machine = machines.next_after(game.day) else panic("the game is over")
   if game.turns_left == 0 { return :next_day }
   match owner {
@@ -28,6 +36,10 @@ fn next_move(owner: Owner, game: Game) -> Move {
     :reckless => :practice(props.nearest_practice(machine.noise))
     :timid => :practice(Noise(0, 0, 3))
     :careful => careful_move(game, machine.noise)
+    :advised if advice(game).contains("Move his bed") => :move_bed
+    :kitchen_only if game.room != :kitchen => :move_bed
+    :advised | :kitchen_only => careful_move(game, last_named.noise)
+    :pile_driver_only => careful_move(game, Machine.pile_driver.noise)
   }
 }
 

@@ -30,13 +30,20 @@ test "moving his bed is no noise and no rest, so a warning still stands" {
   expect text_of(tab, ".diary .verdict") == "Warning | Too much"
 }
 
-test "the stone saw is a room away from the kitchen" {
-  tab = open_game(:pepper, 7, List.filled(5, Move.next_day) + List.filled(3, Move.settle))
+test "the advice sends him to the kitchen for the stone saw, and back once he has coped" {
+  tab = open_game(:pepper, 7, List.filled(5, Move.next_day))
+  for _ in 0..3 { press(tab, "Let him settle") }
+  expect text_of(tab, ".advice").ends_with("Move his bed to the kitchen.")
   press(tab, "Move his bed")
   expect tab.is_disabled("Move his bed")
   press(tab, "End the day")
   expect last_lines(tab, 1)
     == ["The stone saw starts up | From the site: shrill, sharp, a room away | Watchful"]
+  expect text_of(tab, ".score") == "7 of 40 stars"
+  tab.reload()
+  expect tab.attribute(css(".scene"), "aria-label")?.contains("in the kitchen") == true
+  for _ in 0..3 { press(tab, "Let him settle") }
+  expect text_of(tab, ".advice").contains("Move his bed back")
 }
 
 test "the kitchen has its own noises, and his signs go by the morning's later noise" {

@@ -26,7 +26,7 @@ test "a machine comes on its date, and the notice then says how he took it" {
   expect text_of(tab, ".story")
     == "The generator starts up. Pepper goes still and listens, then lets it pass."
   expect text_of(tab, ".advice")
-    .starts_with("He coped. Now find the stone saw on the map, at number 2")
+    .starts_with("He coped. Now find the generator on the map, at number 1")
   expect tab.attribute(css(".scene .machine"), "data-machine") == "generator"
   expect text_of(tab, ".notice .verdict") == "Watchful"
     and text_of(tab, ".next strong") == "Stone saw"
