@@ -121,6 +121,34 @@ async function stillRipplesAreSeenWithReducedMotion(page) {
   assert(second.pixels >= fewestPixels, "no still ripple is seen around the saw after an accident");
 }
 
+// How much of the close-up would plainly change if his tucked tail weren't drawn.
+async function shareOfTuckedTail(page) {
+  const shown = await page.picture();
+  const lens = await page.run(() => {
+    document.querySelector(".rump .tucked-tail").style.visibility = "hidden";
+    return document.querySelector(".rump").getBoundingClientRect().toJSON();
+  });
+  const hidden = await page.picture();
+  let pixels = 0;
+  for (let y = lens.top; y < lens.bottom; y++) {
+    for (let x = lens.left; x < lens.right; x++) {
+      if (difference(shown.colorAt(x, y), hidden.colorAt(x, y)) >= plainDifference) pixels += 1;
+    }
+  }
+
+  return pixels / (Math.PI * (lens.width / 2) ** 2);
+}
+
+async function aTuckedTailIsPlainInItsCloseUp(page) {
+  for (const name of ["Biscuit", "Pepper", "Moss"]) {
+    await openGame(page, { name, days: 0, motion: "reduce" });
+    for (const choice of ["Stockpot lid", "Dropped", "Beside him"]) await page.click(choice);
+    await makeHeard(page, "Make the noise");
+    const share = await shareOfTuckedTail(page);
+    assert(share >= 0.15, `${name}'s tucked tail is only ${share} of its close-up`);
+  }
+}
+
 // The middle of each swatch in the legend, and a point on the left of each ring.
 function findMarks() {
   const markOf = (element) => [...element.classList].find((name) => name.startsWith("mark-"));
@@ -160,6 +188,7 @@ await withPage(async (page) => {
   for (const check of [
     eachNoiseSendsOutRipples,
     stillRipplesAreSeenWithReducedMotion,
+    aTuckedTailIsPlainInItsCloseUp,
     theMarksCanBeToldApart,
   ]) {
     await check(page);

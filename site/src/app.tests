@@ -224,6 +224,31 @@ test "the page fits a phone, and the buttons hold still when he warns" {
   expect not tab.overflows_horizontally(css("html"))
 }
 
+test "the buttons hold still for the longest story, of two noises" {
+  tab = open_game(:biscuit, 7, List.filled(15, Move.next_day) + [Move.settle])
+  tab.resize(each(360, 620, 820, 1050, 1280), 900)
+  before = tab.bounding_box("End the day")
+  press(tab, "End the day")
+  expect text_of(tab, ".story").size > 160
+  expect tab.bounding_box("End the day") == before
+}
+
+test "on a phone, the forecast and all four buttons are in sight at once, and hide no choice" {
+  tab = open_game(:biscuit, 7, List.filled(each(0, 16), Move.next_day))
+  tab.resize(360, 800)
+  choose(tab, "Stockpot lid", "Set down", "A room away")
+  expect tab.bounding_box(css("h1")).y >= 0.0
+  boxes = tab.bounding_boxes(css(".forecast, .moves button, .choices"))
+  expect boxes.size == 8
+  for i, box in boxes {
+    expect box.y >= 0.0 and box.y + box.height <= 800.0
+    expect box.x >= 0.0 and box.x + box.width <= 360.0
+    expect not boxes[..i].any(other => other.overlaps(box))
+  }
+
+  expect not tab.overflows_horizontally(css("html"))
+}
+
 test "in a short window, the choice that has the focus isn't hidden behind the buttons" {
   tab = open_game(:moss, 1)
   tab.resize(1280, 560)

@@ -66,6 +66,7 @@
 .tail-wagging .swing { animation: wag 0.22s ease-in-out infinite alternate; }
 .tail-stiff .tail { transform: translate(104px, -64px) rotate(64deg) scale(0.8, 1.05); }
 .tucked-tail { visibility: hidden; }
+.tucked-tail .line { stroke-width: 3.5; }
 :is(.tail-tucked, .tail-trembling) .tail { transform: translate(100px, -52px) rotate(190deg) scale(0.3); }
 :is(.tail-tucked, .tail-trembling) .tucked-tail { visibility: visible; }
 

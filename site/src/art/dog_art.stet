@@ -4,6 +4,9 @@ import ../reaction { Reaction }
 import ../rescue { Rescue }
 import ../signs { Signs }
 
+// It curls down around his rump and forward under his belly.
+const tucked_tail = "M100-80C132-68 138-24 106-11 90-5 66-5 48-9 36-12 26-22 22-34 44-28 72-28 90-32 108-37 110-54 96-66"
+
 pub view DogArt(rescue: Rescue, signs: Signs) {
   pose = signs.reaction?.name else "waiting"
 
@@ -40,7 +43,11 @@ view Body() {
     <path class="pale" d="M-76-100H-28C-24-70-38-44-52-34-66-44-80-70-76-100Z"/>
   </g>
   <rect class="fur outlined" x="22" y="-38" width="64" height="19" rx="9.5"/>
-  <path class="tucked-tail dark" d="M108-62C128-30 104-10 44-14 62-26 100-22 96-54Z"/>
+  <g class="tucked-tail">
+    <path class="dark" d={tucked_tail}/>
+    <path class="pale" d="M22-34C30-32 38-30 46-30L41-24 48-19 42-14 48-9C36-12 26-22 22-34Z"/>
+    <path class="line" d={tucked_tail}/>
+  </g>
   for x in [-80, -28] {
     <g transform="translate({x} -22)">
       <path class="pale outlined" d="M-19 4C-22-20 20-20 19 4 18 14-18 14-19 4Z"/>

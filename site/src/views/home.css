@@ -13,7 +13,7 @@ main { display: grid; grid-template-columns: minmax(0, 1fr) 27rem; gap: 1rem; }
 .act { position: sticky; bottom: 0; margin-bottom: auto; padding: 0.7rem 1rem; background: var(--paper); }
 
 /* What's scrolled into view has to clear them. */
-.room :global(:is(.reading, input)) { scroll-margin-bottom: 6rem; }
+.room :global(:is(.reading, input)) { scroll-margin-bottom: 6.5rem; }
 
 @media (width > 1000px) and (height < 780px) {
   .home { max-width: 80rem; }

@@ -2,7 +2,8 @@
 button { min-height: 2.7rem; font-weight: 600; transition: opacity 0.2s; }
 .risky { border-color: var(--warning-sign); color: var(--warning-sign); }
 
-.turns { display: flex; grid-column: 4; align-items: center; justify-content: center; gap: 0.25rem; color: var(--soft-ink); font-size: 0.85rem; }
+.forecast { grid-column: span 3; font-size: 0.85rem; line-height: 1.2; }
+.turns { display: flex; align-items: center; justify-content: center; gap: 0.25rem; color: var(--soft-ink); font-size: 0.85rem; }
 .turns span { margin: 0 0.3rem; white-space: nowrap; }
 .turns i { flex: none; width: 0.75rem; height: 0.75rem; border: 2px solid var(--primary); border-radius: 50%; background: var(--primary); }
 .turns .spent { border-color: var(--rule); background: none; }
@@ -14,5 +15,7 @@ button { min-height: 2.7rem; font-weight: 600; transition: opacity 0.2s; }
 }
 
 @media (max-width: 500px) {
+  .forecast { align-content: center; min-height: 2lh; font-size: 0.8rem; }
+  .turns span { flex-basis: 100%; text-align: center; }
   button :global(svg) { display: none; }
 }

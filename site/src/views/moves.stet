@@ -1,13 +1,25 @@
 // The three things that the player can do with a turn, and ending the day.
 import icons { Icon }
+import ../chart { Mark }
 import ../game { Game, Move, turns_a_day }
 import ../session
+import ../words
+
+table forecast(mark: Mark) -> Str {
+  :sleeps  => "Rested, he'd sleep through it."
+  :copes   => "Rested, he'd cope with it."
+  :upset   => "It would upset him."
+  :unknown => "You don't know yet."
+}
 
 pub view Moves(game: Game) {
   is_warning = game.dog.is_warning()
   has_turns = game.turns_left > 0
 
   <div class="moves">
+    <p class="forecast">
+      <strong>"{words.practice(session.plan)}: "</strong>{forecast(chart.mark(game, session.plan))}
+    </p>
     <p class="turns">
       for turn in 0..turns_a_day { <i class.spent={turn >= game.turns_left}></i> }
       <span>"{game.turns_left.with_noun("turn", "turns")} left"</span>

@@ -1,4 +1,5 @@
-.reading { display: grid; gap: 0.1rem; padding: 0.6rem 1rem 0.7rem; border-bottom: 1px solid var(--rule); transition: background 0.3s; }
+/* Room is kept for the longest words, so that the buttons below don't move under a finger. */
+.reading { display: grid; grid-template-rows: auto 1fr auto; min-height: 9.7rem; gap: 0.1rem; padding: 0.6rem 1rem 0.7rem; border-bottom: 1px solid var(--rule); transition: background 0.3s; }
 .troubled { background: #fdebd9; }
 .story { font: 600 1.08rem/1.3 var(--font-heading); }
 .advice { color: var(--soft-ink); font-size: 0.92rem; }
@@ -19,15 +20,15 @@ small { color: var(--soft-ink); }
 .head.pose-waiting { translate: 0 2%; }
 .head:is(.pose-curious, .pose-watchful) { scale: 1.1; translate: 0 12%; }
 
-/* Room is kept for the longest words, so that the buttons below don't move under a finger. */
 @media (max-width: 760px), (1000px < width < 1200px) {
-  .reading { grid-template-rows: auto 1fr auto; min-height: 10.6rem; }
+  .reading { min-height: 12.3rem; }
   .story { font-size: 1rem; }
   .meaning { display: none; }
 }
 
 @media (max-width: 600px) {
-  .reading { min-height: 11.2rem; padding-inline: 0.7rem; }
+  .reading { min-height: 12.4rem; padding-inline: 0.7rem; }
+  .story { font-size: 0.92rem; line-height: 1.25; }
   .advice { font-size: 0.85rem; line-height: 1.3; }
   .signs { gap: 0.2rem; }
   li { gap: 0.3rem; min-height: 3rem; font-size: 0.78rem; }

@@ -64,7 +64,13 @@ pub view Reading(game: Game) {
         words={tail_words(signs.tail)}
         is_bad={signs.tail is :tucked | :trembling}
       >
-        <svg viewBox="36 -152 160 160" aria-hidden="true">
+        <svg
+          class="rump"
+          viewBox={
+            if signs.tail is :tucked | :trembling { "8 -112 136 136" } else { "36 -152 160 160" }
+          }
+          aria-hidden="true"
+        >
           <DogArt rescue={game.dog.rescue} signs={signs}/>
         </svg>
       </Sign>

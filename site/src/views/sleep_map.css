@@ -36,6 +36,4 @@ text { font-size: 12px; }
 .legend { display: flex; flex-wrap: wrap; justify-content: center; gap: 0 0.9rem; margin: 0; padding: 0; font-size: 0.8rem; }
 .legend li { display: flex; align-items: center; gap: 0.3rem; }
 .legend i { width: 0.8rem; height: 0.8rem; border-radius: 50%; background: var(--mark); }
-.key, .forecast { font-size: 0.8rem; line-height: 1.25; text-align: center; }
-.key { color: var(--soft-ink); }
-.forecast { padding-top: 0.3rem; border-top: 1px solid var(--rule); }
+.key { color: var(--soft-ink); font-size: 0.8rem; line-height: 1.25; text-align: center; }

@@ -20,13 +20,6 @@ table legend(mark: Mark) -> Str {
   :unknown => "Not known"
 }
 
-table forecast(mark: Mark) -> Str {
-  :sleeps  => "Rested, he'd sleep through it."
-  :copes   => "Rested, he'd cope with it."
-  :upset   => "It would upset him."
-  :unknown => "You don't know yet."
-}
-
 fn center_x(noise: Noise) -> Int { left_margin + cell * noise.suddenness + cell / 2 }
 
 fn center_y(noise: Noise) -> Int { top_margin + cell * noise.depth + cell / 2 }
@@ -69,11 +62,6 @@ pub view SleepMap(game: Game, plan: Noise?, on.arrange: Noise) {
     <p class="key">
       "The outer ring is far off, and the middle is beside him. Numbers are the machines, and thin rings are noises that you can't make."
     </p>
-    if plan is some(noise) {
-      <p class="forecast">
-        <strong>"{words.practice(noise)}: "</strong>{forecast(chart.mark(game, noise))}
-      </p>
-    }
   </section>
 }
 
