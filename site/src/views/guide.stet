@@ -44,6 +44,15 @@ pub view Guide(rescue: Rescue, on.close) {
       <Note title="Four turns a day">
         "You're home on Mondays, Wednesdays and Saturdays. Turns that you don't use are spent settling, and a night takes away half of the stress that's left."
       </Note>
+      <Note title="The site works all week">
+        "Each of the first five machines is heard on its Monday, Wednesday and Saturday mornings. An accident may come first, and then his signs go by the machine. The pile driver comes once, and ends the game."
+      </Note>
+      <Note title="The kitchen">
+        "Moving his bed there, or back, takes a turn and is no rest. From the kitchen, the first five machines are a step further off, but the kettle, the washing machine and a falling spoon are a step closer. The pile driver shakes the whole house."
+      </Note>
+      <Note title="Forty stars">
+        "Each morning that he takes one of the first five machines calmly earns 2 stars, or 1 from the kitchen. Calmly means Slept, Curious or Watchful. In either room, the pile driver earns 10, 8 or 6 for those."
+      </Note>
     </div>
     <footer><button class="primary" on.click={on.close()}>"Back to {rescue.title}"</button></footer>
   </dialog.Dialog>
