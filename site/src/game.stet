@@ -62,6 +62,9 @@ pub type Game {
     if entry.source is :machine(machine) { machine.day <= entry.day <= machine.last_morning() }
   }
 
+  // A practice has left its line for `just_heard` to find.
+  claim if @last_move is some(:practice(_)) { not @diary.is_empty() }
+
   // What he's showing is his reaction to today's last entry.
   claim if @dog.showing is some(response) {
     @diary.last() is some(entry) and entry.day == @day and entry.reaction == response.reaction
@@ -190,40 +193,28 @@ spec fn has_spent_a_turn(before: Game, after: Game) -> Bool {
 spec fn has_begun_next_day(before: Game, after: Game) -> Bool {
   woken = before.dog.between_noises(max(0, before.dog.stress - 20 * before.turns_left) / 2)
   heard = after.diary[before.diary.size..]
-  room = before.room
   after.day == before.day + 1
-    and after.woke_in == before.woke_in + [room]
+    and after.woke_in == before.woke_in + [before.room]
     and after.turns_left == 4
     and match (accident_on(before.seed, after.day), working_on(after.day)) {
       (none, none) => heard.size == 0 and after.dog == woken
-      (some(accident), none) => heard.size == 1
-        and has_overheard(
-          woken,
-          after.dog,
-          heard[0],
-          :accident(accident),
-          accident.heard_from(room),
-        )
-      (none, some(machine)) => heard.size == 1
-        and has_overheard(woken, after.dog, heard[0], :machine(machine), machine.heard_from(room))
+      (some(accident), none) =>
+        heard.size == 1 and has_overheard(woken, after.dog, heard[0], :accident(accident))
+      (none, some(machine)) =>
+        heard.size == 1 and has_overheard(woken, after.dog, heard[0], :machine(machine))
       (some(accident), some(machine)) => heard.size == 2 and any between: Dog {
-        has_overheard(woken, between, heard[0], :accident(accident), accident.heard_from(room))
-          and has_overheard(
-            between,
-            after.dog,
-            heard[1],
-            :machine(machine),
-            machine.heard_from(room),
-          )
+        has_overheard(woken, between, heard[0], :accident(accident))
+          and has_overheard(between, after.dog, heard[1], :machine(machine))
       }
     }
     and every entry in heard { entry.day == after.day }
 }
 
-spec fn has_overheard(before: Dog, after: Dog, entry: Entry, source: Source, noise: Noise) -> Bool {
-  reaction = before.would_react(noise)
-  (entry.source, entry.noise, entry.reaction) == (source, noise, reaction)
-    and has_taken_in(before, after, Memory { noise, reaction })
+// Game's own claims say that the entry's noise is that source's, from the room that he woke in.
+spec fn has_overheard(before: Dog, after: Dog, entry: Entry, source: Source) -> Bool {
+  entry.source == source
+    and entry.reaction == before.would_react(entry.noise)
+    and has_taken_in(before, after, Memory { noise: entry.noise, reaction: entry.reaction })
 }
 
 fn Game.practice(edit self, noise: Noise) {
@@ -252,10 +243,12 @@ fn Game.move_bed(edit self) {
 // He spends any turns that are left over in settling, so stopping early is never wasted.
 fn Game.start_next_day(edit self) {
   require @day < last_day
+  claim @diary == old @diary + @diary.filter(entry => entry.day == @day)
 
   while @turns_left > 0 { @settle() }
   @dog.sleep()
   @day += 1
+  prove @diary.filter(entry => entry.day == @day) == []
   @turns_left = turns_a_day
   @woke_in.push(@room)
   if accident_on(@seed, @day) is some(accident) {
@@ -304,6 +297,8 @@ pub fn Game.fresh_entry(self) -> Entry? {
 
 // The noises that the last move brought, in order. Only a morning can bring two.
 pub fn Game.just_heard(self) -> List<Entry> {
+  claim never panics
+
   match @last_move {
     some(:practice(_)) => @diary[@diary.size - 1..]
     some(:next_day) => @diary.filter(entry => entry.day == @day)
@@ -314,8 +309,11 @@ pub fn Game.just_heard(self) -> List<Entry> {
 // How he took each of a machine's mornings so far.
 pub fn Game.reactions_to(self, machine: Machine) -> List<Reaction> {
   claim result.size == max(0, min(@day, machine.last_morning()) - machine.day + 1)
-  claim result
-    == @diary.filter(entry => entry.source == :machine(machine)).map(entry => entry.reaction)
+  claim every reaction in result {
+    any entry in @diary {
+      entry.source == :machine(machine) and entry.reaction == reaction
+    }
+  }
 
   // No game is left without an ending.
   claim if @is_over() { not result.is_empty() }

@@ -45,11 +45,37 @@ pub fn most_from(machine: Machine) -> Int {
 claim Machine.all.sum(most_from) == most_stars
 
 pub fn total(game: Game) -> Int {
-  claim result == game.diary.sum(earned_by)
+  claim result
+    == 2 * calm_mornings(game, :living_room)
+      + calm_mornings(game, :kitchen)
+      + 10 * pile_drivers(game, :asleep)
+      + 8 * pile_drivers(game, :curious)
+      + 6 * pile_drivers(game, :watchful)
 
   // The ending's figures add up, and the total is never more than what it's said to be out of.
   claim result == Machine.all.sum(machine => from_machine(game, machine))
   claim 0 <= result <= 40
 
+  spec shares = Machine.all.map(machine => from_machine(game, machine))
+  prove shares[0] + shares[1] + shares[2] + shares[3] + shares[4] + shares[5] <= 40
   game.diary.sum(earned_by)
+}
+
+spec fn calm_mornings(game: Game, room: Room) -> Int {
+  game.diary.count(entry => {
+    entry.source is :machine(machine)
+      and machine != :pile_driver
+      and entry.room == room
+      and entry.reaction is :asleep | :curious | :watchful
+  })
+}
+
+spec fn pile_drivers(game: Game, reaction: Reaction) -> Int {
+  game.diary.count(entry => entry.source == :machine(:pile_driver) and entry.reaction == reaction)
+}
+
+// No move takes a star away, wherever it leaves his bed.
+pub proof fn stars_are_never_lost(before: Game, after: Game) {
+  require after.diary == before.diary + after.just_heard()
+  claim total(after) >= total(before)
 }
