@@ -249,6 +249,12 @@ test "on a phone, the forecast and all four buttons are in sight at once, and hi
   expect not tab.overflows_horizontally(css("html"))
 }
 
+test "on a small laptop, the buttons hide no choice" {
+  tab = open_game(:biscuit, 7, List.filled(16, Move.next_day))
+  tab.resize(1366, 660)
+  expect not tab.bounding_box("Far off").overlaps(tab.bounding_box(css(".act")))
+}
+
 test "in a short window, the choice that has the focus isn't hidden behind the buttons" {
   tab = open_game(:moss, 1)
   tab.resize(1280, 560)

@@ -19,6 +19,8 @@ main { display: grid; grid-template-columns: minmax(0, 1fr) 27rem; gap: 1rem; }
   .home { max-width: 80rem; }
   header { min-height: 2.7rem; }
   .room { align-self: start; }
+  .plan { padding-top: 0.3rem; }
+  .act { padding-block: 0.3rem; }
 }
 
 @media (max-width: 1000px) {

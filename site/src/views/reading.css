@@ -1,5 +1,6 @@
 /* Room is kept for the longest words, so that the buttons below don't move under a finger. */
 .reading { display: grid; grid-template-rows: auto 1fr auto; min-height: 9.7rem; gap: 0.1rem; padding: 0.6rem 1rem 0.7rem; border-bottom: 1px solid var(--rule); transition: background 0.3s; }
+.reading:not(:has(.advice)) { min-height: 0; }
 .troubled { background: #fdebd9; }
 .story { font: 600 1.08rem/1.3 var(--font-heading); }
 .advice { color: var(--soft-ink); font-size: 0.92rem; }
