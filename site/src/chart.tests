@@ -42,7 +42,7 @@ test "the map leaves out the stress that he's carrying" {
   expect mark(game, hum) == :sleeps
 }
 
-// README.md has an open question about this.
+// This is why the advice points toward the pile driver until it comes.
 test "nothing that he can hear before the pile driver puts it on the map" (room: Room) {
   noises = every_noise().filter(props.can_be_made)
     + Accident.all.map(accident => accident.heard_from(room))

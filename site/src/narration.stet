@@ -44,7 +44,6 @@ type Advice =
   | did_him_good
   | at_his_edge
   | work_toward(Machine)
-  | ready_for_them_all
 
 pub fn advice(game: Game) -> Text { wording(choose_advice(game)) }
 
@@ -99,7 +98,6 @@ fn choose_advice(game: Game) -> Advice {
   }
 
   claim if result is :edge_toward(machine) | :work_toward(machine) { machine == next_goal(game) }
-  claim if result == :ready_for_them_all { next_goal(game) is none }
   claim if result == :step_up {
     game.diary.last() is some(entry) and entry.source == :practice and entry.reaction == :asleep
   }
@@ -128,24 +126,25 @@ fn choose_advice(game: Game) -> Advice {
 
   if game.diary.is_empty() { return :begin_gently }
   match game.just_heard().last() {
-    some(Entry { source: :machine(_), .. }) =>
-      next_goal(game).map(next => Advice.edge_toward(next)) else :ready_for_them_all
+    some(Entry { source: :machine(_), .. }) => :edge_toward(next_goal(game))
     some(Entry { source: :practice, reaction: :asleep, .. }) => :step_up
     some(Entry { reaction: :curious, .. }) => :did_him_good
     some(Entry { reaction: :watchful, .. }) => :at_his_edge
-    else => next_goal(game).map(next => Advice.work_toward(next)) else :ready_for_them_all
+    else => :work_toward(next_goal(game))
   }
 }
 
-// The first machine with a morning to come that the map doesn't mark as one he sleeps through.
-fn next_goal(game: Game) -> Machine? {
+// The first machine with a morning to come that the map doesn't mark as one he sleeps through, or
+// else the pile driver, which the map can't vouch for.
+fn next_goal(game: Game) -> Machine {
   claim every machine: Machine {
     needs_work = machine.last_morning() > game.day and mark(game, machine.noise) != :sleeps
-    (if result == machine { needs_work })
-      and if needs_work { result is some(goal) and goal.day <= machine.day }
+    (if result == machine { needs_work or machine == :pile_driver })
+      and if needs_work { result.day <= machine.day }
   }
 
   Machine.all.first_where(it => it.last_morning() > game.day and mark(game, it.noise) != :sleeps)
+    else :pile_driver
 }
 
 fn wording(chosen: Advice) -> Text {
@@ -174,7 +173,5 @@ fn wording(chosen: Advice) -> Text {
     :at_his_edge =>
       "That's his edge. He learns most there, but it tires him, so watch his appetite."
     :work_toward(next) => "He's ready when you are. Work toward the {next.title.lower_ascii()}, at number {next.number()} on the map, a step at a time."
-    :ready_for_them_all =>
-      "The map says that he'd sleep through each machine that's left, so he's ready for them all."
   }
 }

@@ -163,13 +163,16 @@ test "it passes over a machine that he'd sleep through" {
   expect advice(game).contains("Work toward the stone saw")
 }
 
-// Nothing that he hears beforehand puts the pile driver on the map (see chart.tests).
-test "the pile driver is left to work on until it has come, and then he's ready for them all" {
+test "whenever no earlier machine needs work, the advice names the pile driver" {
   moves = owners.moves_of(:advised, :pepper, 7)
   expect advice(replay(:pepper, 7, moves[..5 * 17]))
     == "He coped. Now find the pile driver on the map, at number 6, and edge toward it."
-  expect advice(replay(:pepper, 7, moves))
-    == "The map says that he'd sleep through each machine that's left, so he's ready for them all."
+
+  // The jackhammer still has a morning to come, but he'd sleep through it.
+  game = replay(:pepper, 7, moves[..5 * 16] + [Move.settle])
+  expect game.day == 16 and mark(game, Machine.jackhammer.noise) == :sleeps
+  expect advice(game).contains("Work toward the pile driver, at number 6")
+  expect next_goal(replay(:pepper, 7, moves)) == :pile_driver
 }
 
 test "sleeping through an accident brings no step up, and nor does moving his bed" {
