@@ -31,7 +31,15 @@ pub view Fence() {
   </g>
 }
 
-pub view Garden() {
+// The garden is on the side of the house that's further from him, so a noise there is far off.
+pub view HouseAndGarden(room: Room) {
+  (garden_shift, house_shift) = if room == :kitchen { (-618, 106) } else { (0, 0) }
+
+  <g class="garden" transform="translate({garden_shift} 0)"><Garden/></g>
+  <g transform="translate({house_shift} 0)"><House room={room}/></g>
+}
+
+view Garden() {
   <rect x="968" y="170" width="16" height="170" fill="#8d6a4a"/>
   <circle cx="978" cy="130" r="64" fill="#7fa868"/>
   <circle cx="936" cy="168" r="34" fill="#8fb676"/>
@@ -40,7 +48,7 @@ pub view Garden() {
 }
 
 // The room that he's in is drawn wide enough for him, and the other gives way.
-pub view House(room: Room) {
+view House(room: Room) {
   inner_wall = if room == :kitchen { 388 } else { 768 }
 
   <LivingRoom right={inner_wall}/>

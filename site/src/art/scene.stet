@@ -8,7 +8,7 @@ import ../props
 import ../room { Room }
 import ../signs { signs_of }
 import ../words
-import ./backdrop { Fence, Garden, House, SiteGround }
+import ./backdrop { Fence, HouseAndGarden, SiteGround }
 import ./dog_art { DogArt }
 import ./machine_art { MachineArt }
 import ./prop_art { PropArt }
@@ -16,14 +16,14 @@ import ./ripples { Halo, Ripples }
 
 table dog_x(room: Room) -> Int {
   :living_room => 436
-  :kitchen     => 700
+  :kitchen     => 806
 }
 
 // Where a noise stands for each distance: by his bed, across the room, in the other room or
-// outside.
+// in the garden.
 table spot_x(room: Room, distance: Distance) -> Int {
   :living_room | _ => [632, 716, 828, 946][distance]
-  :kitchen     | _ => [514, 436, 328, 52][distance]
+  :kitchen     | _ => [620, 542, 434, 316][distance]
 }
 
 fn machine_x(machine: Machine) -> Int { 220 - 45 * machine.noise.distance }
@@ -32,8 +32,7 @@ fn origin_of(entry: Entry) -> (Int, Int) {
   match entry.source {
     :practice => (spot_x(entry.room, entry.noise.distance), 290)
     // This one is over the site, so it has to clear the machine's ripple.
-    :accident(_) if entry.room == :kitchen and entry.noise.distance == 3 =>
-      (spot_x(:kitchen, 3), 108)
+    :accident(_) if entry.room == :kitchen and entry.noise.distance == 3 => (52, 108)
     :accident(_) => (spot_x(entry.room, entry.noise.distance), 170)
     :machine(machine) => (machine_x(machine) - 30, 230)
   }
@@ -63,8 +62,7 @@ pub view Scene(game: Game, plan: Noise) {
       </g>
     }
     <Fence/>
-    <Garden/>
-    <House room={game.room}/>
+    <HouseAndGarden room={game.room}/>
     if not game.is_over() { <Stool room={game.room} plan={plan}/> }
     <g transform="translate({dog_x(game.room)} 372) scale(0.98)">
       <DogArt rescue={game.dog.rescue} signs={signs_of(game.dog)}/>

@@ -106,10 +106,10 @@ test "in the kitchen too, a practice is drawn at its distance from him" {
   tab = open_game(:pepper, 1, [:move_bed, :next_day])
   var last_x = tab.bounding_box(css(".scene .dog")).x
   for (place, x, rooms) in [
-    ("Beside him", 514, (true, false)),
-    ("Close by", 436, (true, false)),
-    ("A room away", 328, (false, true)),
-    ("Far off", 52, (false, false)),
+    ("Beside him", 620, (true, false)),
+    ("Close by", 542, (true, false)),
+    ("A room away", 434, (false, true)),
+    ("Far off", 316, (false, false)),
   ] {
     tab.click(place)
     press(tab, css(".moves button:first-of-type"))
@@ -119,6 +119,20 @@ test "in the kitchen too, a practice is drawn at its distance from him" {
     seen = tab.bounding_box(css(seat))
     expect seen.x + seen.width < last_x
     last_x = seen.x
+  }
+}
+
+test "from the kitchen, a far-off practice is in the garden, clear of every machine" {
+  // The digger comes on day 9, which is March 22.
+  day = each(3, 6, 9, 12, 15)
+  tab = open_game(:pepper, 7, [Move.move_bed] + List.filled(day, Move.next_day))
+  machine = tab.bounding_box(css(".scene .machine"))
+
+  // The thunder tape has the widest ripple.
+  for (what, how) in [("Spoon drawer", "Inched"), ("Thunder tape", "Crept in")] {
+    choose(tab, what, how, "Far off")
+    expect tab.bounding_box(css(".stool")).x > machine.x + machine.width
+    expect is_inside(tab, ".stool > rect", ".garden")
   }
 }
 
