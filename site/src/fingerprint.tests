@@ -29,6 +29,22 @@ test "if the rules have changed, saving.rules_mark has to change to their new fi
   expect saving.rules_mark == codec.hex(sha256.sha256(answers.join(" "))[..8])
 }
 
+// Keeping going came after today's mark, and changed no game that had been saved. So its answers
+// are pinned beside the mark, and belong in the fingerprint when that next changes.
+test "if keeping going has changed, saving.rules_mark has to change too" {
+  var answers = List<Text>()
+  for noise in every_noise() {
+    var game = Game(:biscuit, 0)
+    for move in [Move.keep_going(noise), Move.keep_going(noise), Move.keep_going(Noise(0, 0, 3))] {
+      game.play(move)
+      answers.push("{game.turns_left} {game.diary.size} {game.dog.stress}")
+    }
+  }
+
+  expect (saving.rules_mark, codec.hex(sha256.sha256(answers.join(" "))[..8]))
+    == ("3a4a979bd1c80693", "565a3526c036aada")
+}
+
 // These reach the numbers that a few games could miss.
 fn table_answers() -> List<Text> {
   var answers = Reaction.all.map(reaction => "{reaction.lesson} {reaction.strain}")

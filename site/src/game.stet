@@ -15,7 +15,7 @@ pub const turns_a_day = 4
 
 pub type Turns = Int where 0 <= it <= turns_a_day
 
-pub type Move = practice(Noise) | settle | move_bed | next_day
+pub type Move = practice(Noise) | keep_going(Noise) | settle | move_bed | next_day
 pub Move is Json
 
 // The noise is as he heard it, from the room that he was in.
@@ -32,6 +32,9 @@ pub type Game {
   // Where he was each morning, even if it was a quiet one.
   pub readonly woke_in: List<Room> = [:living_room],
   pub readonly last_move: Move? = none,
+
+  // How many of the diary's lines were there before the last move.
+  earlier_lines: Size = 0,
 }
   // The diary has every noise that he has heard here, in the order that he heard them.
   claim @diary.map(entry => Memory { noise: entry.noise, reaction: entry.reaction })
@@ -62,8 +65,7 @@ pub type Game {
     if entry.source is :machine(machine) { machine.day <= entry.day <= machine.last_morning() }
   }
 
-  // A practice has left its line for `just_heard` to find.
-  claim if @last_move is some(:practice(_)) { not @diary.is_empty() }
+  claim @earlier_lines <= @diary.size
 
   // What he's showing is his reaction to today's last entry.
   claim if @dog.showing is some(response) {
@@ -97,11 +99,11 @@ pub fn Game.allows(self, move: Move) -> Bool {
   claim result
     == (@day < last_day
       and (move == :next_day or @turns_left > 0)
-      and if move is :practice(noise) { can_be_made(noise) })
+      and if move is :practice(noise) | :keep_going(noise) { can_be_made(noise) })
 
   if @is_over() { return false }
   match move {
-    :practice(noise) => @turns_left > 0 and can_be_made(noise)
+    :practice(noise) | :keep_going(noise) => @turns_left > 0 and can_be_made(noise)
     :settle | :move_bed => @turns_left > 0
     :next_day => true
   }
@@ -114,6 +116,7 @@ pub fn Game.play(edit self, move: Move) {
   claim if (old self).allows(move) {
     match move {
       :practice(noise) => has_practiced(old self, self, noise)
+      :keep_going(noise) => has_kept_going(old self, self, noise)
       :settle => has_settled(old self, self)
       :move_bed => has_moved_bed(old self, self)
       :next_day => has_begun_next_day(old self, self)
@@ -144,8 +147,10 @@ pub fn Game.play(edit self, move: Move) {
   claim @woke_in.size >= old @woke_in.size and @woke_in[..old @woke_in.size] == old @woke_in
 
   if not @allows(move) { return }
+  @earlier_lines = @diary.size
   match move {
     :practice(noise) => @practice(noise)
+    :keep_going(noise) => @keep_going(noise)
     :settle => @settle()
     :move_bed => @move_bed()
     :next_day => @start_next_day()
@@ -168,6 +173,21 @@ spec fn has_practiced(before: Game, after: Game, noise: Noise) -> Bool {
     and after.diary
       == before.diary
         + [Entry { day: before.day, room: before.room, source: :practice, noise, reaction }]
+}
+
+// Each noise takes one turn and has its own line. They go on until the day's turns are gone or he
+// shows a bad sign, and no further.
+spec fn has_kept_going(before: Game, after: Game, noise: Noise) -> Bool {
+  heard = after.diary[before.diary.size..]
+  after.day == before.day
+    and heard.size >= 1
+    and after.turns_left == before.turns_left - heard.size
+    and (after.turns_left == 0 or after.dog.is_warning())
+    and every i, entry in heard {
+      (entry.day, entry.room, entry.noise) == (before.day, before.room, noise)
+        and entry.source == :practice
+        and (entry.reaction.is_calm() or i == heard.size - 1)
+    }
 }
 
 spec fn has_settled(before: Game, after: Game) -> Bool {
@@ -224,6 +244,14 @@ fn Game.practice(edit self, noise: Noise) {
   reaction = @dog.practice(noise)
   @diary.push(Entry { day: @day, room: @room, source: :practice, noise, reaction })
   @turns_left -= 1
+}
+
+// It stops at a bad sign, since the next noise would be too much before the player had seen it.
+fn Game.keep_going(edit self, noise: Noise) {
+  require @turns_left > 0
+
+  @practice(noise)
+  while @turns_left > 0 and not @dog.is_warning() { @practice(noise) }
 }
 
 fn Game.settle(edit self) {
@@ -295,15 +323,11 @@ pub fn Game.fresh_entry(self) -> Entry? {
   if @dog.showing is none { none } else { @diary.last() }
 }
 
-// The noises that the last move brought, in order. Only a morning can bring two.
+// The noises that the last move brought, in order.
 pub fn Game.just_heard(self) -> List<Entry> {
   claim never panics
 
-  match @last_move {
-    some(:practice(_)) => @diary[@diary.size - 1..]
-    some(:next_day) => @diary.filter(entry => entry.day == @day)
-    else => []
-  }
+  @diary[@earlier_lines..]
 }
 
 // How he took each of a machine's mornings so far.

@@ -8,6 +8,7 @@ test "a day has four turns, and a fifth changes nothing" {
   expect game.turns_left == 0 and game.diary.size == 2
   before = copy game
   game.play(:practice(tinkle))
+  game.play(:keep_going(tinkle))
   game.play(:settle)
   expect game == before
   game.play(:next_day)
@@ -16,6 +17,40 @@ test "a day has four turns, and a fifth changes nothing" {
 
 test "a noise that the house can't make is refused" {
   expect replay(:biscuit, 1, [:practice(Noise(5, 4, 3))]) == Game(:biscuit, 1)
+  expect replay(:biscuit, 1, [:keep_going(Noise(5, 4, 3))]) == Game(:biscuit, 1)
+}
+
+test "keeping going leaves him and the diary as making those noises one at a time would" (
+  rescue: Rescue,
+  seed: u32,
+  earlier: List<Move>,
+  noise: Noise,
+) {
+  together = replay(rescue, seed, earlier + [Move.keep_going(noise)])
+  made = together.diary.size - replay(rescue, seed, earlier).diary.size
+  singly = replay(rescue, seed, earlier + List.filled(made, Move.practice(noise)))
+  expect together.dog == singly.dog and together.diary == singly.diary
+  expect together.day == singly.day and together.turns_left == singly.turns_left
+}
+
+test "keeping going stops at a warning, where one more noise would be too much" {
+  var game = replay(:biscuit, 1, [:keep_going(slam)])
+  expect game.diary.map(entry => entry.reaction) == [:warning] and game.turns_left == 3
+
+  // The player has seen that one, and may push on, but just once for each press.
+  game.play(:keep_going(slam))
+  expect game.diary.map(entry => entry.reaction) == [:warning, :panic] and game.turns_left == 2
+}
+
+test "it stops too when his stress builds up to a warning" {
+  game = replay(:biscuit, 7, List.filled(10, Move.next_day) + [Move.keep_going(Noise(3, 0, 2))])
+  expect game.just_heard().map(entry => entry.reaction) == [:watchful, :watchful, :warning]
+  expect game.turns_left == 1
+}
+
+test "keeping going after a warning goes on while he's calm" {
+  game = replay(:biscuit, 1, [:practice(slam), :keep_going(Noise(0, 0, 3))])
+  expect game.just_heard().map(entry => entry.reaction) == [:watchful, :curious, :curious]
 }
 
 test "ending a day early is the same as spending its turns on settling" (seed: u32) {

@@ -106,6 +106,10 @@ fn Model.play(edit self, move: Move) {
       @hear(:practice, noise)
       @turns_used += 1
     }
+    :keep_going(noise) => for _ in @turns_used..4 {
+      @play(:practice(noise))
+      if @is_warning { return }
+    }
     :settle => {
       @stress = max(0, @stress - 20)
       @is_warning = false
@@ -187,6 +191,11 @@ test "so do whole games, with his bed moved on any days" (
     moves.push(:next_day)
   }
 
+  expect_same_game(rescue, seed, moves)
+}
+
+test "so do whole games of keeping going" (rescue: Rescue, seed: u32, noises: List<Noise>) {
+  moves = noises.flat_map(noise => [Move.keep_going(noise), Move.keep_going(noise), Move.next_day])
   expect_same_game(rescue, seed, moves)
 }
 
