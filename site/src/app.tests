@@ -233,13 +233,13 @@ test "the buttons hold still for the longest story, of two noises" {
   expect tab.bounding_box("End the day") == before
 }
 
-test "on a phone, the forecast and all four buttons are in sight at once, and hide no choice" {
+test "on a phone, the forecast and all five buttons are in sight at once, and hide no choice" {
   tab = open_game(:biscuit, 7, List.filled(each(0, 16), Move.next_day))
   tab.resize(360, 800)
   choose(tab, "Stockpot lid", "Set down", "A room away")
   expect tab.bounding_box(css("h1")).y >= 0.0
   boxes = tab.bounding_boxes(css(".forecast, .moves button, .choices"))
-  expect boxes.size == 8
+  expect boxes.size == 9
   for i, box in boxes {
     expect box.y >= 0.0 and box.y + box.height <= 800.0
     expect box.x >= 0.0 and box.x + box.width <= 360.0

@@ -5,7 +5,7 @@ import ./machines { Machine }
 import ./noise { Noise }
 import ./room { Room }
 
-// When a morning brings two noises, the second sounds and spreads this long after the first.
+// When a move brings several noises, each sounds and spreads this long after the one before.
 pub const gap_between_noises = 1s
 
 // The mildest come first.

@@ -4,12 +4,18 @@ import ./calendar
 import ./chart { mark }
 import ./game { Entry, Game }
 import ./machines { Machine }
-import ./reaction { reaction_to }
+import ./noise { Noise }
+import ./reaction { Reaction, reaction_to }
 import ./signs { signs_of }
 import ./words
 
 pub fn story(game: Game) -> Text {
   name = game.dog.rescue.title
+  if game.last_move is some(:keep_going(noise)) {
+    told = tell_repeats(name, noise, game.just_heard().map(entry => entry.reaction))
+    return if game.turns_left > 0 { "{told} You stop there." } else { told }
+  }
+
   tellings = game.just_heard().map(entry => {
     "{words.happening(entry)}. {name} {words.response(entry.reaction)}"
   })
@@ -26,6 +32,19 @@ pub fn story(game: Game) -> Text {
   }
 
   "{calendar.weekday(game.day)} begins quietly."
+}
+
+// Each calm reaction gets just a word, so that four of them fit in the room that's kept for the
+// story. A bad sign can only come last, and is told in full.
+fn tell_repeats(name: Str, noise: Noise, reactions: [Reaction]) -> Text {
+  last = reactions[reactions.size - 1]
+  if reactions.size == 1 {
+    return "{words.practice(noise)}. {name} {words.response(last)}"
+  }
+
+  calm = reactions.filter(it => it.is_calm()).map(it => it.name).join(", then ")
+  told = "{words.practice(noise)}, {reactions.size} times. {name} is {calm}."
+  if last.is_calm() { told } else { "{told} Then he {words.response(last)}" }
 }
 
 type Advice =

@@ -6,7 +6,14 @@ with test_tabs
 const slam = Move.practice(Noise(3, 5, 0))
 
 // The ways that a warning can come onto the screen of a page that's open.
-type Arrival = own_noise | morning | other_tab | refused_move | refused_adoption | refused_erasure
+type Arrival =
+  | own_noise
+  | kept_going
+  | morning
+  | other_tab
+  | refused_move
+  | refused_adoption
+  | refused_erasure
 
 // Gives a tab on which a warning has only just appeared.
 fn just_warned(arrival: Arrival) -> BrowserTab {
@@ -22,8 +29,9 @@ fn just_warned(arrival: Arrival) -> BrowserTab {
   }
 
   match arrival {
-    :own_noise => slam_the_drawer(tab)
-    :other_tab => slam_the_drawer(open_tab("/"))
+    :own_noise => slam_the_drawer(tab, "Make the noise")
+    :kept_going => slam_the_drawer(tab, "Keep going")
+    :other_tab => slam_the_drawer(open_tab("/"), "Make the noise")
     :morning | :refused_move => tab.click("End the day")
     :refused_adoption => tab.click("Take Moss home")
     :refused_erasure => for button in ["Start again", "Erase and start again"] { tab.click(button) }
@@ -32,18 +40,18 @@ fn just_warned(arrival: Arrival) -> BrowserTab {
   tab
 }
 
-fn slam_the_drawer(tab: BrowserTab) {
+fn slam_the_drawer(tab: BrowserTab, button: Str) {
   choose(tab, "Oak drawer", "Slammed", "Beside him")
-  tab.click("Make the noise")
+  tab.click(button)
 }
 
 test "however a warning arrives, no move is taken until there's been time to see it" {
   tab = just_warned(Arrival.all[each(0..Arrival.all.size)])
   turns = text_of(tab, ".turns")
   for _ in 0..4 {
-    tab.press_in("Push on anyway", "enter")
+    for button in ["Push on anyway", "Keep going"] { tab.press_in(button, "enter") }
     expect text_of(tab, ".turns") == turns
-    expect tab.count(css(".moves [aria-disabled=true]")) == 4
+    expect tab.count(css(".moves [aria-disabled=true]")) == 5
     wait(400ms)
   }
 

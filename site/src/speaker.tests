@@ -1,6 +1,6 @@
 import test_tabs
 import ./game { Move }
-import ./helpers { choose, open_game, press, save_unheard }
+import ./helpers { choose, open_game, press, save_unheard, signs, text_of }
 import ./noise { Noise }
 import ./voice { voice_of }
 
@@ -54,6 +54,18 @@ test "an accident sounds first, and then the machine" with test_tabs, Speaker = 
   (bottles, generator) = (Noise(1, 4, 3), Noise(4, 1, 1))
   expect Speaker.sound.calls.map(call => (call.args.voice, call.args.delay))
     == [(voice_of(bottles), 0s), (voice_of(generator), 1s)]
+}
+
+test "keeping going sounds each noise, a second apart" with test_tabs, Speaker = SilentSpeaker {} {
+  tab = open_game(:pepper, 7, [:settle])
+  choose(tab, "Teapot lid", "Swirled", "Close by")
+  tab.click("Sound")
+  press(tab, "Keep going")
+  expect text_of(tab, ".diary .verdict") == "Watchful | Curious | Slept"
+  expect signs(tab)[2] == "Gobbles his treat"
+  lid = voice_of(Noise(0, 1, 1))
+  expect Speaker.sound.calls.map(call => (call.args.voice, call.args.delay))
+    == [(lid, 0s), (lid, 1s), (lid, 2s)]
 }
 
 test "moving his bed makes no sound, and the next morning's is as he hears it"

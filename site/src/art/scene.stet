@@ -107,6 +107,7 @@ view Burst(entry: Entry, delay: Duration) {
     }
     <text
       class.passing={entry.source == :practice}
+      style.animation-delay="{delay.ms()}ms"
       y={if entry.source is :accident(_) { 7 } else { -76 }}
     >
       {words.sound_of(entry.noise)}

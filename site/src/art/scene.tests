@@ -47,6 +47,18 @@ test "a morning with an accident and a machine has the ripples of both, in order
   expect tab.count(css(".burst")) == 1
 }
 
+test "keeping going sends out each noise's ripples and word, a second apart" {
+  tab = open_game(:pepper, 7, [:settle])
+  press(tab, "Keep going")
+  expect tab.count(css(".burst")) == 3
+  for i, burst in [":nth-last-child(3)", ":nth-last-child(2)", ":last-child"] {
+    for part in [".ripples path:first-child", "text"] {
+      style = tab.attribute(css(".burst{burst} {part}"), "style") else ""
+      expect style.contains("animation-delay: {1000 * i}ms")
+    }
+  }
+}
+
 test "each machine has a still ripple of its own depth and suddenness, until he settles" {
   (day, color, suddenness) = each(
     (3, "#5a4aa8", 1),

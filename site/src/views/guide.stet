@@ -44,6 +44,9 @@ pub view Guide(rescue: Rescue, on.close) {
       <Note title="Four turns a day">
         "You're home on Mondays, Wednesdays and Saturdays. Turns that you don't use are spent settling, and a night takes away half of the stress that's left."
       </Note>
+      <Note title="Keep going">
+        "One press makes the chosen noise again and again, a turn each, for the rest of the day's turns. It doesn't end the day. It stops early at a warning, or if a noise is too much, and leaves you the turns that are left."
+      </Note>
       <Note title="The site works all week">
         "Each of the first five machines is heard on its Monday, Wednesday and Saturday mornings. An accident may come first, and then his signs go by the machine. The pile driver comes once, and ends the game."
       </Note>

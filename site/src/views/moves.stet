@@ -1,4 +1,4 @@
-// The three things that the player can do with a turn, and ending the day.
+// The things that the player can do with a turn, and ending the day.
 import icons { Icon }
 import ../chart { Mark }
 import ../game { Game, Move, turns_a_day }
@@ -37,6 +37,15 @@ pub view Moves(game: Game) {
         <Icon name={icons.radio}/>
         "Make the noise"
       }
+    </MoveButton>
+    <MoveButton
+      game={game}
+      move={:keep_going(session.plan)}
+      is_advised={false}
+      is_risky={has_turns and is_warning}
+    >
+      <Icon name={if has_turns and is_warning { icons.triangle_alert } else { icons.repeat }}/>
+      "Keep going"
     </MoveButton>
     <MoveButton game={game} move={:settle} is_advised={has_turns and is_warning}>
       <Icon name={icons.bone}/>

@@ -26,7 +26,7 @@ test "each sign has its own words, and the bad ones are picked out" {
   expect reading_after([slam, slam]) == "Pinned flat! | Tucked, trembling! | Won't look at it!"
 }
 
-test "the panel and the noise's button stand out just while he's warning" {
+test "the panel and the noise's buttons stand out just while he's warning" {
   (moves, is_warning) = each(
     ([clash, clash], false),
     ([clash, thud], true),
@@ -35,7 +35,8 @@ test "the panel and the noise's button stand out just while he's warning" {
   )
   tab = open_game(:biscuit, 1, moves)
   expect tab.is_visible(css(".reading.troubled")) == is_warning
-  expect text_of(tab, ".moves .risky") == if is_warning { "Push on anyway" } else { "" }
+  expect text_of(tab, ".moves .risky")
+    == if is_warning { "Push on anyway | Keep going" } else { "" }
   expect tab.count(css(".turns .spent")) == 2
 }
 

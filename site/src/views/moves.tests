@@ -1,0 +1,111 @@
+import test_tabs { BrowserTab, css }
+import ../game { Move }
+import ../helpers { choose, open_game, open_saved, press, signs, storage_key, text_of }
+
+with test_tabs
+
+fn keep_going(tab: BrowserTab, what: Str, how: Str, place: Str) {
+  choose(tab, what, how, place)
+  press(tab, "Keep going")
+}
+
+fn verdicts(tab: BrowserTab) -> List<Text> { tab.texts(css(".diary .verdict")) }
+
+test "keeping going uses the day's turns, tells of each, and then does nothing" {
+  tab = open_game(:biscuit, 1)
+  keep_going(tab, "Teapot lid", "Slid", "Beside him")
+  expect tab.is_disabled("Keep going")
+  saved = tab.stored(:local, storage_key)
+  for _ in 0..2 {
+    expect verdicts(tab) == ["Watchful", "Curious", "Curious", "Slept"]
+    expect text_of(tab, ".story")
+      == "Teapot lid, slid, beside him, 4 times. Biscuit is watchful, then curious, then curious, then asleep."
+    expect signs(tab) == ["Soft and loose", "Lying easy", "Nibbles slowly"]
+    expect text_of(tab, ".advice").starts_with("That's all for today.")
+    expect text_of(tab, ".today") == "Monday, March 1" and text_of(tab, ".turns") == "0 turns left"
+    tab.press_in("Keep going", "enter")
+    expect tab.stored(:local, storage_key) == saved
+    tab.reload()
+  }
+}
+
+test "on the day's last turn, keeping going makes one noise" {
+  tab = open_game(:biscuit, 1, [:settle, :settle, :settle])
+  keep_going(tab, "Spoon drawer", "Inched", "Far off")
+  expect verdicts(tab) == ["Curious"] and text_of(tab, ".turns") == "0 turns left"
+  expect text_of(tab, ".story") == "Spoon drawer, inched, far off. Biscuit looks up, interested."
+}
+
+test "keeping going in the kitchen leaves him there, and doesn't tell of the morning again" {
+  tab = open_game(:pepper, 7, [:move_bed, :next_day, :next_day, :next_day])
+  keep_going(tab, "Teapot lid", "Swirled", "A room away")
+  expect verdicts(tab)[3..] == ["Curious", "Curious", "Slept", "Slept"]
+  expect text_of(tab, ".story")
+    == "Teapot lid, swirled, a room away, 4 times. Pepper is curious, then curious, then asleep, then asleep."
+  expect tab.attribute(css(".scene"), "aria-label")?.contains("in the kitchen") == true
+  expect text_of(tab, ".score") == "1 of 40 stars"
+}
+
+test "a game that was saved before there was any keeping going opens, and can keep going" {
+  moves = `["next_day","next_day","next_day","next_day","next_day"]`
+  tab = open_saved(
+    `{"adoption":{"rescue":"pepper","seed":7,"moves":` + moves + `,"rules":"3a4a979bd1c80693"}}`
+  )
+  expect verdicts(tab).size == 7 and text_of(tab, ".score") == "6 of 40 stars"
+  keep_going(tab, "Teapot lid", "Swirled", "Close by")
+  expect verdicts(tab)[7..] == ["Watchful", "Curious", "Curious", "Curious"]
+  expect signs(tab)[1] == "Wagging"
+}
+
+test "keeping going stops at a warning and shows it, and each push past one takes a press" {
+  tab = open_game(:biscuit, 1)
+  keep_going(tab, "Stockpot lid", "Dropped", "Beside him")
+  expect verdicts(tab) == ["Warning"] and text_of(tab, ".turns") == "3 turns left"
+  expect text_of(tab, ".story").ends_with("That's a warning. You stop there.")
+  expect signs(tab)[1] == "Tucked under" and text_of(tab, ".moves .primary") == "Let him settle"
+  press(tab, "Keep going")
+  expect verdicts(tab) == ["Warning", "Too much"] and text_of(tab, ".turns") == "2 turns left"
+}
+
+test "a warning that comes after calm noises is told in full, and the buttons hold still" {
+  set_time_limit(120s)
+  tab = open_game(:biscuit, 7, List.filled(10, Move.next_day))
+  tab.resize(each(360, 620, 820, 1050, 1280), 900)
+  choose(tab, "Oak drawer", "Inched", "A room away")
+  before = tab.bounding_box("Keep going")
+  press(tab, "Keep going")
+  expect text_of(tab, ".story")
+    == "Oak drawer, inched, a room away, 3 times. Biscuit is watchful, then watchful. Then he shrinks back and licks his nose. That's a warning. You stop there."
+  expect text_of(tab, ".advice").contains("his stress tipped him over")
+  expect tab.bounding_box("Keep going") == before
+}
+
+test "on a phone, the story of four noises is all in sight, with the forecast and the buttons" {
+  tab = open_game(:biscuit, 1)
+  tab.resize(360, 800)
+  keep_going(tab, "Teapot lid", "Slid", "Beside him")
+  boxes = tab.bounding_boxes(css(".story, .advice, .signs, .forecast, .moves button"))
+  expect boxes.size == 9
+  for i, box in boxes {
+    expect box.y >= 0.0 and box.y + box.height <= 800.0
+    expect box.x >= 0.0 and box.x + box.width <= 360.0
+    expect not boxes[..i].any(other => other.overlaps(box))
+  }
+
+  expect not tab.overflows_horizontally(css("html"))
+}
+
+test "the five buttons are in one row, and fit it at any width" {
+  tab = open_game(:biscuit, 1)
+  expect text_of(tab, ".moves button")
+    == "Make the noise | Keep going | Let him settle | Move his bed | End the day"
+  for width in [320, 360, 501, 601, 761, 1001, 1200] {
+    tab.resize(width, 900)
+    expect not tab.overflows_horizontally(css(".moves"))
+    for i in 1..=5 {
+      expect not tab.overflows_horizontally(css(".moves button:nth-of-type({i})"))
+    }
+
+    expect tab.bounding_box("End the day").y == tab.bounding_box("Make the noise").y
+  }
+}
