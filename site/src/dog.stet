@@ -230,6 +230,13 @@ pub proof fn his_unease_follows_his_lessons(before: Dog, after: Dog, memory: Mem
   claim if is_out_of_reach { change == 0 }
 }
 
+// The noise that has just drawn a warning is too much if it's made again at once.
+pub proof fn repeating_a_warning_is_too_much(before: Dog, after: Dog, noise: Noise) {
+  require not before.would_react(noise).is_calm()
+  require has_taken_in(before, after, Memory { noise, reaction: :warning })
+  claim after.would_react(noise) == :panic
+}
+
 // A quiet while with something to chew.
 pub fn Dog.settle(edit self) {
   claim @rescue == old @rescue and @memories == old @memories and @showing is none

@@ -127,11 +127,18 @@ pub fn Game.play(edit self, move: Move) {
   claim if move != :move_bed { @room == old @room }
 
   // Practice is only too much if the player went ahead while his signs said to stop.
-  claim if move is :practice(_)
-      and @diary.size > old @diary.size
-      and @diary.last()?.reaction == :panic {
-    signs = signs_of(old @dog)
-    signs.tail is :tucked | :trembling and signs.appetite is :leaves_it | :turns_away
+  claim every i in old @diary.size..@diary.size {
+    if @diary[i].source == :practice and @diary[i].reaction == :panic {
+      signs = signs_of(old @dog)
+      i == old @diary.size
+        and signs.tail is :tucked | :trembling
+        and signs.appetite is :leaves_it | :turns_away
+    }
+  }
+
+  // A player who heeds every warning never makes him more afraid of anything, with either button.
+  claim if move is :practice(_) | :keep_going(_) and not old @dog.is_warning() {
+    every other: Noise { @dog.unease(other) <= old @dog.unease(other) }
   }
 
   // Each practice is one more line in the diary.
@@ -169,6 +176,7 @@ spec fn has_practiced(before: Game, after: Game, noise: Noise) -> Bool {
   }
 
   has_spent_a_turn(before, after)
+    and after.dog == after_practice(before.dog, noise)
     and has_taken_in(before.dog, after.dog, Memory { noise, reaction })
     and after.diary
       == before.diary
@@ -176,18 +184,36 @@ spec fn has_practiced(before: Game, after: Game, noise: Noise) -> Bool {
 }
 
 // Each noise takes one turn and has its own line. They go on until the day's turns are gone or he
-// shows a bad sign, and no further.
+// shows a bad sign, and no further. The lines have the reactions that he remembers, by Game's own
+// claim, so they too are the ones that single practices would have written.
 spec fn has_kept_going(before: Game, after: Game, noise: Noise) -> Bool {
   heard = after.diary[before.diary.size..]
   after.day == before.day
     and heard.size >= 1
     and after.turns_left == before.turns_left - heard.size
+    and after.dog == after_practices(before.dog, noise, heard.size)
     and (after.turns_left == 0 or after.dog.is_warning())
     and every i, entry in heard {
       (entry.day, entry.room, entry.noise) == (before.day, before.room, noise)
         and entry.source == :practice
         and (entry.reaction.is_calm() or i == heard.size - 1)
     }
+}
+
+// How he is after hearing a practice noise this many times, one at a time.
+spec fn after_practices(dog: Dog, noise: Noise, times: Int) -> Dog {
+  if times <= 0 {
+    dog
+  } else {
+    after_practice(after_practices(dog, noise, times - 1), noise)
+  }
+}
+
+// Only claims use this. A spec function can't edit a dog by itself.
+fn after_practice(dog: Dog, noise: Noise) -> Dog {
+  var practiced = dog
+  _ = practiced.practice(noise)
+  practiced
 }
 
 spec fn has_settled(before: Game, after: Game) -> Bool {
@@ -249,9 +275,18 @@ fn Game.practice(edit self, noise: Noise) {
 // It stops at a bad sign, since the next noise would be too much before the player had seen it.
 fn Game.keep_going(edit self, noise: Noise) {
   require @turns_left > 0
+  claim @dog == after_practices(old @dog, noise, @diary.size - old @diary.size)
+  claim if not old @dog.is_warning() {
+    every other: Noise { @dog.unease(other) <= old @dog.unease(other) }
+  }
 
   @practice(noise)
-  while @turns_left > 0 and not @dog.is_warning() { @practice(noise) }
+  while @turns_left > 0 and not @dog.is_warning() {
+    invariant @diary.size > old @diary.size
+    invariant @dog == after_practices(old @dog, noise, @diary.size - old @diary.size)
+
+    @practice(noise)
+  }
 }
 
 fn Game.settle(edit self) {
