@@ -47,3 +47,58 @@ These follow the tickets or are listed in README.md, but a player could be hurt 
   whatever was played in the old tab.
 - With his bed in the kitchen, a far-off accident is drawn on top of the sun, and at 1366 by 650 the
   top of its still ripple is cut off (Pepper, seed 7, March 13).
+
+## 2027-01-09, a second review, of b916ec7
+
+**One small bug was found, in the layout.** None was found in the rules or in saving.
+
+### The bug
+
+**On a phone 320 wide, a panic cuts off the story and his appetite.**
+
+- **Input.** In a window of 320 by 640, take Biscuit home. Choose the oak drawer, slammed, beside him.
+  Press "Make the noise", and then "Push on anyway".
+- **Right answer.** The story, the advice and all three signs can be read. README.md says that the
+  page fits a phone, its tests count 320 as one, and SPEC.md has the player read his appetite.
+- **What it did.** The panel runs 11 pixels past its sheet, and can't be scrolled to. The third sign
+  reads "Appetit" and "Won't look at i", and the story's last word is clipped. At 288 wide, which is a
+  360 phone zoomed to 125%, 43 pixels are lost: the story ends "That was too", the advice is cut, and
+  the sign is down to "Ap", "Wo" and "loo". A mere warning is clipped at 305. At 344 and wider nothing
+  is cut off. These widths will vary a little with the fonts.
+
+### What was tried
+
+All of it was on the built site, in Chromium, and where the first review didn't look.
+
+- 1,200 random choices and moves by mouse, arrow keys and touch, on the tiles and the map, and 800 by
+  touch and keys. The ticked choices, the forecast's noise, the map's cursor and the saved move agreed.
+  Some taps were missed in the first run, when sent right after a scroll or another tap, and none in
+  the second, which left 350 ms before each.
+- Seven states of the game at 26 widths from 280 to 2560, looking for text that's cut off. Phones on
+  their sides, dark mode, high contrast, the guide, and the names that a screen reader is given.
+- Five hurried presses on the last "End the day", at 13 sizes, and Enter repeated on "Start again".
+  Neither erases a game. Coming back to a saved warning in a short window shows his signs.
+- A search for the best game. With seed 7, each dog can earn all 40 stars, and the page agrees.
+- The look back by keyboard, and a late move, with the processor slowed six times. Each took under
+  0.2 seconds.
+- The sound of "Keep going", rendered to samples. It comes a second apart, and doesn't clip.
+
+### For the owner to decide
+
+The first three are Pepper, seed 7, in the living room, with each day ended until the date given.
+
+1. **"Keep going" skips the advice about his bed.** That advice only comes with one turn left, and a
+   calm "Keep going" runs straight past it. On March 13, choose the spoon drawer, bumped, a room away.
+   Keep going and end the day: the kitchen is never mentioned, and the stone saw is Too much. Make the
+   noise three times instead, and the advice is to move him, which gives Watchful and a star. The
+   ticket expects the button to be used on most late days. Should that advice come earlier?
+2. **"Move his bed to the kitchen" can also do harm,** like the first review's "Move his bed back". On
+   March 13, make the teapot lid, swirled, close by, three times. Move him as advised, and end the day:
+   the stone saw draws a Warning, and no star. Just ending the day gives Watchful, and 2 stars. The
+   advice doesn't say that the move takes the turn that he'd have spent settling.
+3. **The day's first practice can be Too much,** as README.md says. On March 17 the stone saw has just
+   frightened him. The spoon drawer, tugged, a room away, is then Too much, though his ears show that
+   he doesn't mind it. The button does say "Push on anyway", so this looks fair.
+4. **In high contrast mode (forced colors), the map has no key and the choices have no tick.** The
+   legend's four colors vanish, and the chosen tiles look like the rest. The forecast still names the
+   noise. A screen reader gets only the map's tally, and each mark only through the forecast.
