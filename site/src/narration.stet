@@ -64,7 +64,33 @@ type Advice =
   | at_his_edge
   | work_toward(Machine)
 
+const reminder = "Keep a turn for moving his bed to the kitchen."
+
 pub fn advice(game: Game) -> Text { wording(choose_advice(game)) }
+
+// The advice that the player would have seen after this many of the noises of keeping going, had
+// they been made a press at a time. It's only here for its claim.
+fn advice_passed_over(game: Game, noise: Noise, times: Int) -> Advice {
+  require game.allows(:keep_going(noise)) and not game.dog.is_warning()
+
+  // If that's to move him to the kitchen, the player had been told to keep a turn for it.
+  claim if result is :to_the_kitchen(_) { advice(game).ends_with(reminder) }
+
+  var later = game
+  later.play(:practice(noise))
+  for _ in 1..times {
+    invariant later.day == game.day and later.room == game.room
+    invariant later.turns_left < game.turns_left
+    invariant every other: Noise {
+      if mark(game, other) is :copes | :sleeps { mark(later, other) is :copes | :sleeps }
+    }
+
+    if later.dog.is_warning() { break }
+    later.play(:practice(noise))
+  }
+
+  choose_advice(later)
+}
 
 fn choose_advice(game: Game) -> Advice {
   // The player is told of the harm after every panic, and never of harm that wasn't done.

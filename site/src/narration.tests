@@ -1,3 +1,4 @@
+import ./calendar { Day }
 import ./game { Move, replay }
 import ./noise { Noise, every_noise }
 import ./rescue { Rescue }
@@ -131,6 +132,19 @@ test "the last turn before a machine that's not known, or upsets him, suggests t
   // It's not yet the last turn, or he's there already, or he's warning.
   others: [[Move]] = [[:settle, :settle], [:settle, :settle, :move_bed], [:settle, :settle, slam]]
   for moves in others { expect not advice(pepper_on(day, moves)).contains("his bed") }
+}
+
+test "there's a reminder just where a last turn would advise the kitchen" (
+  rescue: Rescue,
+  day: Day,
+  moves: List<Move>,
+) {
+  game = replay(rescue, 7, List.filled(day, Move.next_day) + moves)
+  var at_last_turn = copy game
+  for _ in 1..game.turns_left { at_last_turn.play(:settle) }
+  would_advise = advice(at_last_turn).contains("Move his bed to the kitchen")
+  expect advice(game).contains("Keep a turn")
+    == (would_advise and game.turns_left >= 2 and not game.dog.is_warning())
 }
 
 test "the last turn in the kitchen before a machine that he can manage suggests moving back" {
