@@ -1,6 +1,6 @@
 // What the page says is happening, and what a trainer would advise. The advice goes only by what
 // the player can see, so it gives away nothing that the dog doesn't.
-import ./calendar
+import ./calendar { Day }
 import ./chart { mark }
 import ./game { Entry, Game }
 import ./machines { Machine }
@@ -66,7 +66,28 @@ type Advice =
 
 const reminder = "Keep a turn for moving his bed to the kitchen."
 
-pub fn advice(game: Game) -> Text { wording(choose_advice(game)) }
+pub fn advice(game: Game) -> Text {
+  // The reminder follows the usual advice wherever a last turn would advise the kitchen.
+  spec is_due = game.turns_left >= 2 and game.room == :living_room and any machine: Machine {
+    is_in_question(game, machine) and mark(game, machine.noise) is :upset | :unknown
+  }
+
+  claim result == wording(choose_advice(game)) + if is_due { " " + reminder } else { "" }
+
+  usual = wording(choose_advice(game))
+  if game.turns_left >= 2 and advice_on_bed(game) is some(:to_the_kitchen(_)) {
+    return "{usual} {reminder}"
+  }
+
+  usual
+}
+
+// His bed is only advised on before one of the first five machines, and not while he's warning.
+spec fn is_in_question(game: Game, machine: Machine) -> Bool {
+  not game.dog.is_warning()
+    and machine != :pile_driver
+    and machine.day <= game.day + 1 <= machine.day + 2
+}
 
 // The advice that the player would have seen after this many of the noises of keeping going, had
 // they been made a press at a time. It's only here for its claim.
@@ -126,10 +147,7 @@ fn choose_advice(game: Game) -> Advice {
 
   // The bed is advised on just these last turns, whatever else there might be to say.
   claim every machine: Machine {
-    is_due = game.turns_left == 1
-      and not game.dog.is_warning()
-      and machine != :pile_driver
-      and machine.day <= game.day + 1 <= machine.day + 2
+    is_due = game.turns_left == 1 and is_in_question(game, machine)
     marked = mark(game, machine.noise)
     (result == :to_the_kitchen(machine))
         == (is_due and game.room == :living_room and marked is :upset | :unknown)
@@ -155,17 +173,9 @@ fn choose_advice(game: Game) -> Advice {
     return if game.fresh_entry()?.source == :practice { :too_big_a_step } else { :was_not_ready }
   }
 
-  next_day = min(game.day + 1, calendar.last_day)
-  if game.turns_left == 1
-      and machines.working_on(next_day) is some(machine)
-      and machine != :pile_driver {
-    can_cope = mark(game, machine.noise) is :copes | :sleeps
-    if game.room == :living_room and not can_cope { return :to_the_kitchen(machine) }
-    if game.room == :kitchen and can_cope { return :back_to_the_living_room(machine) }
-  }
-
+  if game.turns_left == 1 and advice_on_bed(game) is some(on_bed) { return on_bed }
   if signs.appetite is :leaves_it | :turns_away { return :off_his_food }
-  if game.turns_left == 1 and machines.arriving_on(next_day) is some(machine) {
+  if game.turns_left == 1 and machines.arriving_on(next_day(game)) is some(machine) {
     return :rest_before(machine)
   }
 
@@ -178,6 +188,18 @@ fn choose_advice(game: Game) -> Advice {
     else => :work_toward(next_goal(game))
   }
 }
+
+// What a last turn would say of his bed, if it came now.
+fn advice_on_bed(game: Game) -> Advice? {
+  machine = try machines.working_on(next_day(game))
+  if machine == :pile_driver or game.dog.is_warning() { return none }
+  can_cope = mark(game, machine.noise) is :copes | :sleeps
+  if game.room == :living_room and not can_cope { return :to_the_kitchen(machine) }
+  if game.room == :kitchen and can_cope { return :back_to_the_living_room(machine) }
+  none
+}
+
+fn next_day(game: Game) -> Day { min(game.day + 1, calendar.last_day) }
 
 // The first machine with a morning to come that the map doesn't mark as one he sleeps through, or
 // else the pile driver, which the map can't vouch for.

@@ -129,8 +129,12 @@ test "the last turn before a machine that's not known, or upsets him, suggests t
   expect advice(game)
     == "He may not be ready for the stone saw next morning. Move his bed to the kitchen."
 
-  // It's not yet the last turn, or he's there already, or he's warning.
-  others: [[Move]] = [[:settle, :settle], [:settle, :settle, :move_bed], [:settle, :settle, slam]]
+  // Before the last turn, there's only the reminder.
+  earlier = advice(pepper_on(day, [:settle, :settle]))
+  expect earlier.strip_suffix(reminder)?.contains("his bed") == false
+
+  // He's there already, or he's warning.
+  others: [[Move]] = [[:settle, :settle, :move_bed], [:settle, :settle, slam], [:move_bed], [slam]]
   for moves in others { expect not advice(pepper_on(day, moves)).contains("his bed") }
 }
 
@@ -166,9 +170,9 @@ test "the advice points toward a machine until its last morning" {
   expect advice(pepper_on(3))
     == "He coped. Now find the generator on the map, at number 1, and edge toward it."
   expect advice(pepper_on(5))
-    == "He coped. Now find the stone saw on the map, at number 2, and edge toward it."
+    == "He coped. Now find the stone saw on the map, at number 2, and edge toward it. {reminder}"
   expect advice(pepper_on(6, [:settle, :settle]))
-    == "He's ready when you are. Work toward the stone saw, at number 2 on the map, a step at a time."
+    == "He's ready when you are. Work toward the stone saw, at number 2 on the map, a step at a time. {reminder}"
 }
 
 test "it passes over a machine that he'd sleep through" {
