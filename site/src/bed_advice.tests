@@ -1,13 +1,22 @@
 // What the page advises about his bed, and what comes of following it. The dog is Pepper, seed 7.
 import test_tabs { BrowserTab, css }
 import ./game { Move }
-import ./helpers { choose, open_game, press, text_of }
+import ./helpers { choose, open_game, press, signs, text_of }
 
 with test_tabs
 
 const reminder = "Keep a turn for moving his bed to the kitchen."
 
 fn open_on(day: Int) -> BrowserTab { open_game(:pepper, 7, List.filled(day, Move.next_day)) }
+
+fn open_in_kitchen_on(day: Int) -> BrowserTab {
+  open_game(:pepper, 7, [Move.move_bed] + List.filled(day, Move.next_day))
+}
+
+fn make_three(tab: BrowserTab, what: Str, how: Str, place: Str) {
+  choose(tab, what, how, place)
+  for _ in 0..3 { press(tab, "Make the noise") }
+}
 
 fn advice(tab: BrowserTab) -> Text { text_of(tab, ".advice") }
 
@@ -55,4 +64,47 @@ test "once he has settled after a panic there's a reminder, unless the pile driv
   press(tab, "Let him settle")
   expect text_of(tab, ".today") == "Saturday, April 10"
   expect advice(tab).starts_with("He's off his food") and not advice(tab).contains(reminder)
+}
+
+test "while he's off his food, the advice says so, and nothing of moving him back" {
+  tab = open_in_kitchen_on(2)
+  expect text_of(tab, ".today") == "Saturday, March 6"
+  make_three(tab, "Stockpot lid", "Swirled", "Close by")
+  expect signs(tab)[2] == "Sniffs, leaves it"
+  expect advice(tab)
+    == "He's off his food, so he's carrying stress, and any noise will seem worse than it is."
+  press(tab, "End the day")
+  expect verdicts(tab).last() == "Watchful" and text_of(tab, ".score") == "1 of 40 stars"
+}
+
+test "the advice to move him back to a machine that he copes with says what could go wrong" {
+  tab = open_in_kitchen_on(6)
+  expect text_of(tab, ".today") == "Monday, March 15"
+  make_three(tab, "Teapot lid", "Slid", "A room away")
+  expect signs(tab)[2] == "Gobbles his treat"
+  expect advice(tab)
+    == "The map says that he can manage the stone saw. Move his bed back, for more stars. Stress or an accident could still tip him over."
+  for button in ["Move his bed", "End the day"] { press(tab, button) }
+  expect text_of(tab, ".story").starts_with("You sneeze.") and verdicts(tab).last() == "Too much"
+}
+
+test "the advice to move him back to a machine that he'd sleep through needs no more words" {
+  tab = open_in_kitchen_on(4)
+  expect text_of(tab, ".today") == "Wednesday, March 10"
+  for _ in 0..3 { press(tab, "Let him settle") }
+  expect advice(tab)
+    == "The map says that he can manage the generator. Move his bed back, for more stars."
+}
+
+test "the advice to move him to the kitchen says what that costs, and staying can be better" {
+  (buttons, verdict, score) = each(
+    (["Move his bed", "End the day"][..], "Warning", "6 of 40 stars"),
+    (["End the day"][..], "Watchful", "8 of 40 stars"),
+  )
+  tab = open_on(5)
+  make_three(tab, "Teapot lid", "Swirled", "Close by")
+  expect advice(tab)
+    == "He may not be ready for the stone saw next morning. Move his bed to the kitchen. That takes a turn that he'd have spent settling."
+  for button in buttons { press(tab, button) }
+  expect verdicts(tab).last() == verdict and text_of(tab, ".score") == score
 }
