@@ -65,6 +65,7 @@ type Advice =
   | work_toward(Machine)
 
 const reminder = "Keep a turn for moving his bed to the kitchen."
+const caution = "Stress or an accident could still tip him over."
 
 pub fn advice(game: Game) -> Text {
   // The reminder follows the usual advice wherever a last turn would advise the kitchen.
@@ -73,6 +74,14 @@ pub fn advice(game: Game) -> Text {
   }
 
   claim result == wording(choose_advice(game)) + if is_due { " " + reminder } else { "" }
+
+  // He's only sent back while he eats. Unless the player is told that it could go wrong, he'd take
+  // the machine calmly even with all the stress that he's carrying now.
+  claim if choose_advice(game) is :back_to_the_living_room(machine) {
+    signs_of(game.dog).appetite is :eager | :slow
+      and (result.ends_with(caution)
+        or game.dog.would_react(machine.heard_from(:living_room)).is_calm())
+  }
 
   usual = wording(choose_advice(game))
   if game.turns_left >= 2 and advice_on_bed(game) is some(:to_the_kitchen(_)) {

@@ -1,6 +1,7 @@
 import ./calendar { Day }
 import ./game { Move, replay }
 import ./noise { Noise, every_noise }
+import ./props
 import ./rescue { Rescue }
 import ./owners
 
@@ -157,6 +158,25 @@ test "the last turn in the kitchen before a machine that he can manage suggests 
   expect mark(game, Machine.generator.noise) == marked
   expect advice(game)
     == "The map says that he can manage the generator. Move his bed back, for more stars."
+}
+
+test "on any last turn, the advice on his bed heeds his appetite, and says what could go wrong" (
+  rescue: Rescue,
+  day: Day,
+  is_in_kitchen: Bool,
+  noise: Noise,
+) {
+  start: List<Move> = if is_in_kitchen { [:move_bed] } else { [] }
+  practice = Move.practice(props.nearest_practice(noise))
+  for last in [practice, Move.settle] {
+    game = replay(rescue, 7, start + List.filled(day, Move.next_day) + [practice, practice, last])
+    said = advice(game)
+    is_sent_back = said.contains("Move his bed back")
+    marked = machines.working_on(min(day + 1, 18)).map(machine => mark(game, machine.noise))
+    if signs_of(game.dog).appetite is :leaves_it | :turns_away { expect not is_sent_back }
+    expect said.contains("could still tip him over") == (is_sent_back and marked == :copes)
+    expect said.contains("he'd have spent settling") == said.contains("Move his bed to the kitchen")
+  }
 }
 
 test "the kitchen comes before his appetite, and isn't suggested for the pile driver" {
