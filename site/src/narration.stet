@@ -54,7 +54,7 @@ type Advice =
   | was_not_ready
   | too_much_stress
   | to_the_kitchen(Machine)
-  | back_to_the_living_room(Machine)
+  | back_to_the_living_room(machine: Machine, only_copes: Bool)
   | off_his_food
   | rest_before(Machine)
   | begin_gently
@@ -77,7 +77,7 @@ pub fn advice(game: Game) -> Text {
 
   // He's only sent back while he eats. Unless the player is told that it could go wrong, he'd take
   // the machine calmly even with all the stress that he's carrying now.
-  claim if choose_advice(game) is :back_to_the_living_room(machine) {
+  claim if choose_advice(game) is :back_to_the_living_room(machine, _) {
     signs_of(game.dog).appetite is :eager | :slow
       and (result.ends_with(caution)
         or game.dog.would_react(machine.heard_from(:living_room)).is_calm())
@@ -158,14 +158,21 @@ fn choose_advice(game: Game) -> Advice {
   claim every machine: Machine {
     is_due = game.turns_left == 1 and is_in_question(game, machine)
     marked = mark(game, machine.noise)
+    may_go_back = is_due and game.room == :kitchen and signs_of(game.dog).appetite is :eager | :slow
     (result == :to_the_kitchen(machine))
         == (is_due and game.room == :living_room and marked is :upset | :unknown)
-      and (result == :back_to_the_living_room(machine))
-        == (is_due and game.room == :kitchen and marked is :copes | :sleeps)
+      and (result == :back_to_the_living_room(machine, true)) == (may_go_back and marked == :copes)
+      and (result == :back_to_the_living_room(machine, false))
+        == (may_go_back and marked == :sleeps)
+  }
+
+  // In the kitchen, a dog who's off his food is said to be, on any turn when he isn't warning.
+  claim if game.room == :kitchen and game.turns_left > 0 and not game.dog.is_warning() {
+    (result == :off_his_food) == (signs_of(game.dog).appetite is :leaves_it | :turns_away)
   }
 
   // He's never sent back to a machine that would upset him even rested.
-  claim if result is :back_to_the_living_room(machine) {
+  claim if result is :back_to_the_living_room(machine, _) {
     game.dog.rested().would_react(machine.heard_from(:living_room)).is_calm()
   }
 
@@ -183,7 +190,7 @@ fn choose_advice(game: Game) -> Advice {
   }
 
   if game.turns_left == 1 and advice_on_bed(game) is some(on_bed) { return on_bed }
-  if signs.appetite is :leaves_it | :turns_away { return :off_his_food }
+  if is_off_his_food(game) { return :off_his_food }
   if game.turns_left == 1 and machines.arriving_on(next_day(game)) is some(machine) {
     return :rest_before(machine)
   }
@@ -202,11 +209,16 @@ fn choose_advice(game: Game) -> Advice {
 fn advice_on_bed(game: Game) -> Advice? {
   machine = try machines.working_on(next_day(game))
   if machine == :pile_driver or game.dog.is_warning() { return none }
-  can_cope = mark(game, machine.noise) is :copes | :sleeps
-  if game.room == :living_room and not can_cope { return :to_the_kitchen(machine) }
-  if game.room == :kitchen and can_cope { return :back_to_the_living_room(machine) }
-  none
+  marked = mark(game, machine.noise)
+  match (game.room, marked) {
+    (:living_room, :upset | :unknown) => :to_the_kitchen(machine)
+    (:kitchen, :copes | :sleeps) if not is_off_his_food(game) =>
+      :back_to_the_living_room(machine, marked == :copes)
+    else => none
+  }
 }
+
+fn is_off_his_food(game: Game) -> Bool { signs_of(game.dog).appetite is :leaves_it | :turns_away }
 
 fn next_day(game: Game) -> Day { min(game.day + 1, calendar.last_day) }
 
@@ -236,8 +248,11 @@ fn wording(chosen: Advice) -> Text {
       "His ears say that he wasn't ready for that noise, even rested. Let him settle."
     :too_much_stress =>
       "His ears say that he'd manage it rested, but his stress tipped him over. Let him settle."
-    :to_the_kitchen(machine) => "He may not be ready for the {machine.title.lower_ascii()} next morning. Move his bed to the kitchen."
-    :back_to_the_living_room(machine) => "The map says that he can manage the {machine.title.lower_ascii()}. Move his bed back, for more stars."
+    :to_the_kitchen(machine) => "He may not be ready for the {machine.title.lower_ascii()} next morning. Move his bed to the kitchen. That takes a turn that he'd have spent settling."
+    :back_to_the_living_room(machine, only_copes) => {
+      said = "The map says that he can manage the {machine.title.lower_ascii()}. Move his bed back, for more stars."
+      if only_copes { "{said} {caution}" } else { said }
+    }
     :off_his_food =>
       "He's off his food, so he's carrying stress, and any noise will seem worse than it is."
     :rest_before(machine) =>

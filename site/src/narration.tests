@@ -128,7 +128,7 @@ test "the last turn before a machine that's not known, or upsets him, suggests t
   game = pepper_on(day, [:settle, :settle, :settle])
   expect mark(game, Machine.saw.noise) == marked
   expect advice(game)
-    == "He may not be ready for the stone saw next morning. Move his bed to the kitchen."
+    == "He may not be ready for the stone saw next morning. Move his bed to the kitchen. That takes a turn that he'd have spent settling."
 
   // Before the last turn, there's only the reminder.
   earlier = advice(pepper_on(day, [:settle, :settle]))
@@ -153,11 +153,11 @@ test "there's a reminder just where a last turn would advise the kitchen" (
 }
 
 test "the last turn in the kitchen before a machine that he can manage suggests moving back" {
-  (day, marked) = each((2, chart.Mark.copes), (4, chart.Mark.sleeps))
+  (day, marked, ending) = each((2, chart.Mark.copes, " {caution}"), (4, chart.Mark.sleeps, ""))
   game = pepper_on(day, [:settle, :settle, :move_bed])
   expect mark(game, Machine.generator.noise) == marked
   expect advice(game)
-    == "The map says that he can manage the generator. Move his bed back, for more stars."
+    == "The map says that he can manage the generator. Move his bed back, for more stars.{ending}"
 }
 
 test "on any last turn, the advice on his bed heeds his appetite, and says what could go wrong" (

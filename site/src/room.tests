@@ -33,7 +33,8 @@ test "moving his bed is no noise and no rest, so a warning still stands" {
 test "the advice sends him to the kitchen for the stone saw, and back once he has coped" {
   tab = open_game(:pepper, 7, List.filled(5, Move.next_day))
   for _ in 0..3 { press(tab, "Let him settle") }
-  expect text_of(tab, ".advice").ends_with("Move his bed to the kitchen.")
+  expect text_of(tab, ".advice")
+    .ends_with("Move his bed to the kitchen. That takes a turn that he'd have spent settling.")
   press(tab, "Move his bed")
   expect tab.is_disabled("Move his bed")
   press(tab, "End the day")

@@ -53,6 +53,9 @@ pub view Guide(rescue: Rescue, on.close) {
       <Note title="The kitchen">
         "Moving his bed there, or back, takes a turn and is no rest. From the kitchen, the first five machines are a step further off, but the kettle, the washing machine and a falling spoon are a step closer. The pile driver shakes the whole house."
       </Note>
+      <Note title="Advice on his bed">
+        "It goes by what you can see, which is the map and his signs. It can't know what the morning will bring, so it can turn out wrong."
+      </Note>
       <Note title="Forty stars">
         "Each morning that he takes one of the first five machines calmly earns 2 stars, or 1 from the kitchen. Calmly means Slept, Curious or Watchful. In either room, the pile driver earns 10, 8 or 6 for those."
       </Note>
