@@ -2,9 +2,8 @@
 // Looks at what the page really paints. Stet's page tests finish every animation before they look,
 // and can't see colors or opacity.
 import assert from "node:assert/strict";
-import { withPage } from "./support/browser.mjs";
-
-const storageKey = "dog-next-to-construction";
+import { runChecks } from "./support/browser.mjs";
+import { endDays, openSaved } from "./support/games.mjs";
 
 // Colors count as different if they're this far apart in red, green and blue. The closest of the
 // map's marks are 73 apart.
@@ -15,24 +14,9 @@ const fewestPixels = 100;
 
 const difference = (a, b) => Math.hypot(a[0] - b[0], a[1] - b[1], a[2] - b[2]);
 
-// Begins a game, and skips that many days. The page writes the save, so that it has today's mark.
-// mornings.tests lists the accidents that this seed brings.
 async function openGame(page, { name, days, motion }) {
-  const features = [{ name: "prefers-reduced-motion", value: motion }];
-  await page.send("Emulation.setEmulatedMedia", { features });
-  await page.run(() => localStorage.clear());
-  await page.load();
-  await page.click(`Take ${name} home`);
-  await page.until((key) => key in localStorage, storageKey);
-  await page.run(
-    (key, moves) => {
-      const { adoption } = JSON.parse(localStorage[key]);
-      localStorage[key] = JSON.stringify({ adoption: { ...adoption, seed: 7, moves } });
-    },
-    storageKey,
-    Array(days).fill("next_day"),
-  );
-  await page.load();
+  await page.setMedia({ "prefers-reduced-motion": motion });
+  await openSaved(page, name, endDays(days));
 
   // From here an animation only moves when it's told to, so a slow machine can't miss one.
   await page.send("Animation.setPlaybackRate", { playbackRate: 0 });
@@ -181,17 +165,9 @@ async function theMarksCanBeToldApart(page) {
   }
 }
 
-// Chromium quits when its pipes close.
-setTimeout(() => assert.fail("Chromium stopped answering"), 240_000).unref();
-
-await withPage(async (page) => {
-  for (const check of [
-    eachNoiseSendsOutRipples,
-    stillRipplesAreSeenWithReducedMotion,
-    aTuckedTailIsPlainInItsCloseUp,
-    theMarksCanBeToldApart,
-  ]) {
-    await check(page);
-    console.log(`ok: ${check.name}`);
-  }
-});
+await runChecks([
+  eachNoiseSendsOutRipples,
+  stillRipplesAreSeenWithReducedMotion,
+  aTuckedTailIsPlainInItsCloseUp,
+  theMarksCanBeToldApart,
+]);

@@ -1,4 +1,5 @@
-// Serves the built site, and opens it in Chromium so that a script can look at its pixels.
+// Serves the built site, and opens it in Chromium so that a script can look at it.
+import assert from "node:assert/strict";
 import { spawn } from "node:child_process";
 import { once } from "node:events";
 import { mkdtemp, readFile, rm } from "node:fs/promises";
@@ -90,6 +91,12 @@ class Page {
     await this.until(() => !window.isOldPage && !!document.querySelector("h1"));
   }
 
+  // Sets what media queries see, as in `{ "forced-colors": "active" }`.
+  async setMedia(values) {
+    const features = Object.entries(values).map(([name, value]) => ({ name, value }));
+    await this.send("Emulation.setEmulatedMedia", { features });
+  }
+
   // Waits until the page takes moves, and chooses or presses whatever has this label.
   async click(label) {
     await this.until((text) => {
@@ -140,4 +147,16 @@ export async function withPage(use) {
     server.close();
     await rm(profile, { recursive: true, force: true, maxRetries: 10 });
   }
+}
+
+export async function runChecks(checks) {
+  // Chromium quits when its pipes close.
+  setTimeout(() => assert.fail("Chromium stopped answering"), 240_000).unref();
+
+  await withPage(async (page) => {
+    for (const check of checks) {
+      await check(page);
+      console.log(`ok: ${check.name}`);
+    }
+  });
 }
