@@ -1,0 +1,120 @@
+#!/usr/bin/env node
+// Listens to what the page really plays. Stet's page tests only see which sounds are asked for.
+import assert from "node:assert/strict";
+import { runChecks } from "./support/browser.mjs";
+import { endDays, openSaved } from "./support/games.mjs";
+
+// Runs in the page, and gives it a tape in place of the speakers. The tape only moves when it's
+// told to, so a slow machine hears just what a fast one does.
+function loadTape(seconds) {
+  // Chromium renders 128 samples at a time, which at this rate is a hundredth of a second.
+  const rate = 12_800;
+  const context = new OfflineAudioContext(1, rate * seconds, rate);
+  let recording = null;
+  window.AudioContext = function () {
+    return context;
+  };
+
+  function roll() {
+    if (recording) context.resume();
+    else recording = context.startRendering();
+  }
+
+  window.tape = {
+    async playTo(time) {
+      const stopped = context.suspend(time);
+      roll();
+      await stopped;
+      return context.currentTime;
+    },
+
+    // The loudest sample in each hundredth of a second.
+    async finish() {
+      roll();
+      const samples = (await recording).getChannelData(0);
+      return Array.from({ length: 100 * seconds }, (_, i) =>
+        Math.max(...samples.subarray(128 * i, 128 * (i + 1)).map(Math.abs)),
+      );
+    },
+  };
+}
+
+// Every move changes this.
+function dayAndTurns() {
+  return [...document.querySelectorAll(".today, .turns")].map((it) => it.textContent).join();
+}
+
+// Opens a game on a tape of that many seconds. Times on it are in hundredths of a second.
+async function listen(page, name, moves, seconds) {
+  await openSaved(page, name, moves);
+  await page.run(loadTape, seconds);
+  const diarySize = () => page.run(() => document.querySelectorAll(".diary li").length);
+  return {
+    now: 0,
+
+    async wait(time) {
+      const reached = await page.run((to) => tape.playTo(to), (this.now + time) / 100);
+      this.now = Math.round(100 * reached);
+    },
+
+    async turnSound(isOn) {
+      await page.click("Sound");
+      await page.until((on) => !!document.querySelector(`[aria-pressed="${on}"]`), isOn);
+    },
+
+    // Gives the number of noises that the move brought.
+    async play(button) {
+      const [heard, before] = [await diarySize(), await page.run(dayAndTurns)];
+      await page.click(button);
+      await page.until(`(before) => (${dayAndTurns})() !== before`, before);
+      return (await diarySize()) - heard;
+    },
+
+    async finish() {
+      const peaks = await page.run(() => tape.finish());
+      return (from, to) => Math.max(0, ...peaks.slice(from, to));
+    },
+  };
+}
+
+// The faintest noise that the page plays peaks at about 0.02.
+const audible = 0.01;
+
+async function turningSoundOffStopsKeepingGoing(page) {
+  const player = await listen(page, "Biscuit", [], 10);
+  for (const choice of ["Teapot lid", "Slid", "Beside him"]) await page.click(choice);
+  await player.turnSound(true);
+  assert.equal(await player.play("Keep going"), 4);
+  await player.wait(33);
+  const offAt = player.now;
+  await player.turnSound(false);
+  await player.wait(50);
+  await player.turnSound(true);
+  await player.wait(500);
+
+  // The morning's accident is over before the next noise is made.
+  const nextDayAt = player.now;
+  await player.play("End the day");
+  await player.wait(250);
+  const noiseAt = player.now;
+  await player.play("Make the noise");
+
+  const loudest = await player.finish();
+  assert(loudest(0, offAt) > audible, "the first noise wasn't heard");
+  assert.equal(loudest(offAt, nextDayAt), 0, "something was heard after sound was turned off");
+  assert(loudest(noiseAt) > audible, "a noise that was made afterward wasn't heard");
+}
+
+async function turningSoundOffStopsAMorningsSecondNoise(page) {
+  const player = await listen(page, "Pepper", endDays(4), 4);
+  await player.turnSound(true);
+  assert.equal(await player.play("End the day"), 2);
+  await player.wait(10);
+  await player.turnSound(false);
+
+  const loudest = await player.finish();
+  assert(loudest(0, player.now) > audible, "the accident wasn't heard");
+  assert.equal(loudest(player.now), 0, "something was heard after sound was turned off");
+}
+
+await runChecks([turningSoundOffStopsKeepingGoing, turningSoundOffStopsAMorningsSecondNoise]);
