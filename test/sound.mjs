@@ -62,6 +62,8 @@ async function listen(page, name, moves, seconds) {
       await page.until((on) => !!document.querySelector(`[aria-pressed="${on}"]`), isOn);
     },
 
+    hasTurns: () => page.run(() => !!document.querySelector(".turns i:not(.spent)")),
+
     // Gives the number of noises that the move brought.
     async play(button) {
       const [heard, before] = [await diarySize(), await page.run(dayAndTurns)];
@@ -117,4 +119,60 @@ async function turningSoundOffStopsAMorningsSecondNoise(page) {
   assert.equal(loudest(player.now), 0, "something was heard after sound was turned off");
 }
 
-await runChecks([turningSoundOffStopsKeepingGoing, turningSoundOffStopsAMorningsSecondNoise]);
+// Draws whole numbers below a limit, the same ones for each seed.
+function dice(seed) {
+  let state = seed;
+  return (limit) => (state = (state * 48271) % 2147483647) % limit;
+}
+
+// Plays at random, flicking the sound on and off. Gives each noise's start, and when it was cut off.
+async function playAtRandom(player, draw) {
+  const noises = [];
+  let isOn = false;
+  for (let step = 0; step < 24; step++) {
+    if (draw(2) === 0) {
+      await player.turnSound((isOn = !isOn));
+      if (!isOn) for (const noise of noises) noise.cutAt ??= player.now;
+    } else {
+      const buttons = ["End the day", "Keep going", "Let him settle", "Move his bed"];
+      const count = await player.play((await player.hasTurns()) ? buttons[draw(4)] : buttons[0]);
+      for (let i = 0; i < count && isOn; i++) noises.push({ start: player.now + 100 * i });
+    }
+
+    await player.wait(1 + draw(120));
+  }
+
+  return noises;
+}
+
+async function aNoiseIsHeardJustUntilSoundIsTurnedOff(page) {
+  // Any noise is loudest within the first of these times, and is over within the second.
+  const [rise, length] = [71, 221];
+  const tried = { heard: 0, cutShort: 0, neverBegun: 0 };
+  for (const seed of [1, 2, 3]) {
+    const player = await listen(page, "Pepper", endDays(3), 36);
+    const noises = await playAtRandom(player, dice(seed));
+    const loudest = await player.finish();
+    const endOf = ({ start, cutAt = Infinity }) => Math.min(start + length, cutAt);
+    for (let time = 0; time < 3600; time++) {
+      if (noises.some((noise) => noise.start <= time && time < endOf(noise))) continue;
+      assert.equal(loudest(time, time + 1), 0, `with seed ${seed}, a sound at ${time / 100} s`);
+    }
+
+    for (const noise of noises) {
+      const time = endOf(noise) - noise.start;
+      tried[time <= 0 ? "neverBegun" : time < rise ? "cutShort" : "heard"] += 1;
+      if (time < rise) continue;
+      const peak = loudest(noise.start, noise.start + rise);
+      assert(peak > audible, `with seed ${seed}, no sound at ${noise.start / 100} s`);
+    }
+  }
+
+  assert(Object.values(tried).every((count) => count > 0), `only ${JSON.stringify(tried)}`);
+}
+
+await runChecks([
+  aNoiseIsHeardJustUntilSoundIsTurnedOff,
+  turningSoundOffStopsKeepingGoing,
+  turningSoundOffStopsAMorningsSecondNoise,
+]);
