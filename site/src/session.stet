@@ -63,7 +63,10 @@ pub fn play(move: Move) {
   }
 }
 
-pub fn toggle_sound() { @is_sound_on = not @is_sound_on }
+pub fn toggle_sound() {
+  @is_sound_on = not @is_sound_on
+  if not @is_sound_on { Speaker.silence() }
+}
 
 pub fn start_over(rescue: Rescue, seed: u32) { @saved.change(it => it.erase(rescue, seed)) }
 

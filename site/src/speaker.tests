@@ -8,6 +8,8 @@ data SilentSpeaker {}
 
 SilentSpeaker is Speaker {
   fn sound(self, _voice: Voice, _delay: Duration) {}
+
+  fn silence(self) {}
 }
 
 test "a deeper noise is lower, a more sudden one rises faster, and a further one is quieter" (
@@ -85,9 +87,11 @@ test "a move that's refused makes no sound" with test_tabs, Speaker = SilentSpea
   expect tab.is_visible("3 turns left") and Speaker.sound.calls.is_empty()
 }
 
-test "the real speaker plays in a browser" with test_tabs {
+test "the real speaker plays in a browser, and again after it's been silenced" with test_tabs {
   tab = open_game(:pepper, 2)
   tab.click("Sound")
   press(tab, "Make the noise")
   expect tab.is_visible("3 turns left")
+  for button in ["Sound", "Sound", "Make the noise"] { press(tab, button) }
+  expect tab.is_visible("2 turns left")
 }
