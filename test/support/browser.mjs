@@ -91,6 +91,11 @@ class Page {
     await this.until(() => !window.isOldPage && !!document.querySelector("h1"));
   }
 
+  async resize(width, height) {
+    const window = { width, height, deviceScaleFactor: 1, mobile: false };
+    await this.send("Emulation.setDeviceMetricsOverride", window);
+  }
+
   // Sets what media queries see, as in `{ "forced-colors": "active" }`.
   async setMedia(values) {
     const features = Object.entries(values).map(([name, value]) => ({ name, value }));
@@ -137,8 +142,7 @@ export async function withPage(use) {
     const { sessionId } = await send("Target.attachToTarget", { targetId, flatten: true });
     const address = `http://127.0.0.1:${server.address().port}/`;
     const page = new Page((method, params) => send(method, params, sessionId), address);
-    const window = { width: 1280, height: 800, deviceScaleFactor: 1, mobile: false };
-    await page.send("Emulation.setDeviceMetricsOverride", window);
+    await page.resize(1280, 800);
     await page.load();
     await use(page);
   } finally {

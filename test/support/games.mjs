@@ -3,6 +3,10 @@ const storageKey = "dog-next-to-construction";
 
 export const endDays = (days) => Array(days).fill("next_day");
 
+export const practice = (depth, suddenness, distance) => ({
+  practice: { depth, suddenness, distance },
+});
+
 // The page writes the save, so that it has today's mark. mornings.tests lists the accidents that
 // this seed brings.
 export async function openSaved(page, name, moves) {
