@@ -2,8 +2,8 @@
 h2 { font-size: 1.8rem; outline: none; }
 h3 { font-size: 1.3rem; }
 h3::before, b::before { content: "★ " / ""; color: var(--star); }
-ul { display: grid; grid-template-columns: repeat(6, minmax(0, 1fr)); gap: 0.3rem; margin: 0.2rem 0 0; padding: 0; }
-li { display: grid; padding: 0.2rem 0.5rem; border-radius: 8px; background: #fcefc7; line-height: 1.3; }
+ul { display: flex; flex-wrap: wrap; gap: 0.3rem; margin: 0.2rem 0 0; padding: 0; }
+li { display: grid; flex: 1; padding: 0.2rem 0.5rem; border-radius: 8px; background: #fcefc7; line-height: 1.3; }
 li span { color: var(--soft-ink); font-size: 0.8rem; }
 dl { display: grid; grid-template-columns: repeat(auto-fit, minmax(9rem, 1fr)); gap: 0.5rem; margin: 0; }
 dl div { display: flex; flex-direction: column-reverse; justify-content: start; padding: 0.4rem 0.7rem; border-radius: 8px; background: var(--desk); }
@@ -15,5 +15,9 @@ input { width: 100%; }
 button { min-height: 2.7rem; }
 
 @media (max-width: 600px) {
-  ul { grid-template-columns: repeat(3, minmax(0, 1fr)); }
+  li { flex-basis: 30%; }
+}
+
+@media (width < 320px) {
+  li { flex-basis: 45%; }
 }

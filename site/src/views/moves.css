@@ -1,5 +1,5 @@
 /* The last column has to hold the count of turns too. */
-.moves { --turns-width: 8.6rem; display: grid; grid-template-columns: minmax(0, 1.2fr) minmax(0, 0.95fr) repeat(2, minmax(0, 1fr)) minmax(var(--turns-width), 1fr); align-items: center; gap: 0.3rem 0.5rem; }
+.moves { --turns-width: 8.6rem; display: grid; grid-template-columns: 1.2fr 0.95fr 1fr 1fr minmax(var(--turns-width), 1fr); align-items: center; gap: 0.3rem 0.5rem; }
 button { min-height: 2.7rem; padding-inline: 0.4rem; font-size: 0.88rem; font-weight: 600; line-height: 1; white-space: normal; transition: opacity 0.2s; }
 .risky { border-color: var(--warning-sign); color: var(--warning-sign); }
 
@@ -24,4 +24,9 @@ button { min-height: 2.7rem; padding-inline: 0.4rem; font-size: 0.88rem; font-we
   .turns span { flex-basis: 100%; margin: 0; text-align: center; }
   .turns i { width: 0.65rem; height: 0.65rem; }
   button { padding-inline: 0.15rem; font-size: 0.82rem; }
+}
+
+@media (width < 320px) {
+  .moves { --turns-width: 3.5rem; column-gap: 0.15rem; }
+  button { padding-inline: 0.1rem; font-size: 0.75rem; }
 }

@@ -2,13 +2,17 @@
 .line { display: grid; grid-template-columns: 6.8rem 1fr; align-items: center; }
 .line p { display: grid; line-height: 1.15; }
 small { color: var(--soft-ink); font-size: 0.75rem; }
-.choices { display: grid; grid-auto-flow: column; grid-auto-columns: minmax(0, 1fr); gap: 0.35rem; }
+
+/* Tiles share a row equally, but none is narrower than its longest word, whatever the font. */
+.choices { display: flex; flex-wrap: wrap; gap: 0.35rem; }
 
 label {
   position: relative;
   display: flex;
+  flex: 1;
   align-items: center;
   gap: 0.3rem;
+  min-width: min-content;
   margin: 0;
   padding: 0.3rem;
   border: 1px solid var(--rule);
@@ -27,6 +31,11 @@ label:has(:focus-visible) { outline: 2px solid var(--ink); outline-offset: 1px; 
 label:has(:disabled) { border-style: dashed; background: none; opacity: 0.45; }
 .prop { flex: none; width: 2.15rem; }
 
+@media (760px < width < 840px), (1200px <= width < 1280px) {
+  label { gap: 0.15rem; padding-inline: 0.15rem; font-size: 0.78rem; }
+  .prop { width: 1.75rem; }
+}
+
 @media (max-width: 760px), (1000px < width < 1200px) {
   label { flex-direction: column; gap: 0.1rem; padding: 0.25rem 0.1rem; font-size: 0.75rem; text-align: center; }
 }
@@ -36,4 +45,13 @@ label:has(:disabled) { border-style: dashed; background: none; opacity: 0.45; }
   .line p { display: flex; align-items: baseline; gap: 0.4rem; }
   .choices { gap: 0.2rem; }
   label { font-size: 0.68rem; }
+}
+
+@media (width < 360px) {
+  .prop { width: 1.75rem; }
+}
+
+/* Six tiles no longer fit in a row, so they make two rows of three. */
+@media (width < 320px) {
+  .choices:has(> :nth-child(6)) label { flex-basis: 30%; }
 }

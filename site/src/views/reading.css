@@ -5,8 +5,8 @@
 .story { font: 600 1.08rem/1.3 var(--font-heading); }
 .advice { color: var(--soft-ink); font-size: 0.92rem; }
 
-.signs { display: grid; grid-template-columns: repeat(3, 1fr); gap: 0.5rem; margin: 0.4rem 0 0; padding: 0; }
-li { display: flex; align-items: center; gap: 0.6rem; }
+.signs { display: flex; flex-wrap: wrap; gap: 0.5rem; margin: 0.4rem 0 0; padding: 0; }
+li { display: flex; flex: 1; align-items: center; gap: 0.6rem; }
 li p { display: grid; line-height: 1.25; }
 small { color: var(--soft-ink); }
 .lens { flex: none; width: 3.6rem; height: 3.6rem; overflow: hidden; border: 2px solid var(--rule); border-radius: 50%; background: #d5e2d6; }
@@ -34,4 +34,8 @@ small { color: var(--soft-ink); }
   .signs { gap: 0.2rem; }
   li { gap: 0.3rem; min-height: 3rem; font-size: 0.78rem; }
   .lens { width: 2.7rem; height: 2.7rem; }
+}
+
+@media (width < 360px) {
+  li { flex-direction: column; gap: 0.1rem; text-align: center; }
 }
