@@ -233,6 +233,16 @@ test "the buttons hold still for the longest story, of two noises" {
   expect tab.bounding_box("End the day") == before
 }
 
+test "the buttons hold still for a story of two noises, with the reminder after its advice" {
+  set_time_limit(120s)
+  tab = open_game(:biscuit, 7, List.filled(4, Move.next_day) + [Move.settle])
+  tab.resize(each(280, 320, 360, 820, 1280), 1200)
+  before = tab.bounding_box("End the day")
+  press(tab, "End the day")
+  expect text_of(tab, ".story").size > 130 and text_of(tab, ".advice").contains("Keep a turn")
+  expect tab.bounding_box("End the day").y == before.y
+}
+
 test "on a phone, the forecast and all five buttons are in sight at once, and hide no choice" {
   tab = open_game(:biscuit, 7, List.filled(each(0, 16), Move.next_day))
   tab.resize(360, 800)

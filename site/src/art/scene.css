@@ -1,5 +1,5 @@
 /* In a short window the roof is cropped, which leaves room for the controls. */
-.scene { width: 100%; max-height: max(15rem, 100dvh - 28.4rem); overflow: hidden; }
+.scene { width: 100%; max-height: max(13.9rem, 100dvh - 29.5rem); overflow: hidden; }
 
 /* The day wears on as its turns are spent. */
 .turns-4 { --sky: #d9ecf0; --sun: translate(34px, 120px); }

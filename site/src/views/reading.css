@@ -1,9 +1,9 @@
 /* Room is kept for the longest words, so that the buttons below don't move under a finger. */
-.reading { display: grid; grid-template-rows: auto 1fr auto; min-height: 9.7rem; gap: 0.1rem; padding: 0.6rem 1rem 0.7rem; border-bottom: 1px solid var(--rule); transition: background 0.3s; }
+.reading { display: grid; grid-template-rows: auto 1fr auto; min-height: 10.8rem; gap: 0.1rem; padding: 0.6rem 1rem 0.7rem; border-bottom: 1px solid var(--rule); transition: background 0.3s; }
 .reading:not(:has(.advice)) { min-height: 0; }
 .troubled { background: #fdebd9; }
 .story { font: 600 1.08rem/1.3 var(--font-heading); }
-.advice { color: var(--soft-ink); font-size: 0.92rem; }
+.advice { color: var(--soft-ink); font-size: 0.92rem; line-height: 1.3; }
 
 .signs { display: flex; flex-wrap: wrap; gap: 0.5rem; margin: 0.4rem 0 0; padding: 0; }
 li { display: flex; flex: 1; align-items: center; gap: 0.6rem; }
@@ -28,14 +28,19 @@ small { color: var(--soft-ink); }
 }
 
 @media (max-width: 600px) {
-  .reading { min-height: 12.4rem; padding-inline: 0.7rem; }
+  .reading { min-height: 13.9rem; padding-inline: 0.7rem; }
   .story { font-size: 0.92rem; line-height: 1.25; }
-  .advice { font-size: 0.85rem; line-height: 1.3; }
+  .advice { font-size: 0.85rem; }
   .signs { gap: 0.2rem; }
   li { gap: 0.3rem; min-height: 3rem; font-size: 0.78rem; }
   .lens { width: 2.7rem; height: 2.7rem; }
 }
 
 @media (width < 360px) {
+  .reading { min-height: 16.9rem; }
   li { flex-direction: column; gap: 0.1rem; text-align: center; }
+}
+
+@media (width < 320px) {
+  .reading { min-height: 18.1rem; }
 }
