@@ -3,16 +3,11 @@
 // and can't see colors or opacity.
 import assert from "node:assert/strict";
 import { runChecks } from "./support/browser.mjs";
+import { difference, expectRingsToMatchTheLegend, plainDifference } from "./support/colors.mjs";
 import { endDays, openSaved } from "./support/games.mjs";
-
-// Colors count as different if they're this far apart in red, green and blue. The closest of the
-// map's marks are 73 apart.
-const plainDifference = 40;
 
 // Fewer pixels than this would be a speck, and not a ripple.
 const fewestPixels = 100;
-
-const difference = (a, b) => Math.hypot(a[0] - b[0], a[1] - b[1], a[2] - b[2]);
 
 async function openGame(page, { name, days, motion }) {
   await page.setMedia({ "prefers-reduced-motion": motion });
@@ -133,36 +128,10 @@ async function aTuckedTailIsPlainInItsCloseUp(page) {
   }
 }
 
-// The middle of each swatch in the legend, and a point on the left of each ring.
-function findMarks() {
-  const markOf = (element) => [...element.classList].find((name) => name.startsWith("mark-"));
-  const swatches = [...document.querySelectorAll(".legend i")].map((swatch) => {
-    const { x, y, width, height } = swatch.getBoundingClientRect();
-    return { mark: markOf(swatch), x: x + width / 2, y: y + height / 2 };
-  });
-  const rings = [...document.querySelectorAll(".ring")].map((ring) => {
-    const radiusOf = (element) => (element.matches(".ring") ? element.r.baseVal.value : 0);
-    const middle = (radiusOf(ring) + radiusOf(ring.nextElementSibling)) / 2;
-    const { x, y } = new DOMPoint(-middle, 0).matrixTransform(ring.getScreenCTM());
-    return { mark: markOf(ring), x, y };
-  });
-  return { swatches, rings };
-}
-
 async function theMarksCanBeToldApart(page) {
   // Once the game is over, no planned noise is drawn over the rings.
   await openGame(page, { name: "Pepper", days: 18, motion: "reduce" });
-  const { swatches, rings } = await page.run(findMarks);
-  const picture = await page.picture();
-  assert.equal(swatches.length, 4);
-  assert.equal(new Set(rings.map((ring) => ring.mark)).size, 4);
-  for (const spot of [...swatches, ...rings]) {
-    const color = picture.colorAt(spot.x, spot.y);
-    const marks = swatches
-      .filter((swatch) => difference(color, picture.colorAt(swatch.x, swatch.y)) < plainDifference)
-      .map((swatch) => swatch.mark);
-    assert.deepEqual(marks, [spot.mark], `${spot.mark} looks like the legend's [${marks}]`);
-  }
+  await expectRingsToMatchTheLegend(page);
 }
 
 await runChecks([

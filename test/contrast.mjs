@@ -1,0 +1,71 @@
+#!/usr/bin/env node
+// Looks at the page with forced colors, as in a high contrast theme, on black and on white.
+import assert from "node:assert/strict";
+import { runChecks } from "./support/browser.mjs";
+import { expectRingsToMatchTheLegend } from "./support/colors.mjs";
+import { endDays, openSaved } from "./support/games.mjs";
+
+// These are WCAG's ratios.
+const [plainShape, plainText] = [3, 4.5];
+
+function contrast(a, b) {
+  const linear = (part) => (part <= 10 ? part / 3294 : ((part / 255 + 0.055) / 1.055) ** 2.4);
+  const light = ([r, g, b]) => 0.2126 * linear(r) + 0.7152 * linear(g) + 0.0722 * linear(b) + 0.05;
+  return Math.max(light(a) / light(b), light(b) / light(a));
+}
+
+async function openOn(page, scheme, name, moves) {
+  await page.setMedia({
+    "forced-colors": "active",
+    "prefers-color-scheme": scheme,
+    "prefers-reduced-motion": "reduce",
+  });
+  await openSaved(page, name, moves);
+}
+
+function boxesOf(page, selector) {
+  const measure = (target) =>
+    [...document.querySelectorAll(target)].map((element) => ({
+      ...element.getBoundingClientRect().toJSON(),
+      text: element.textContent,
+    }));
+  return page.run(measure, selector);
+}
+
+function countPixels({ left, right, top, bottom }, isCounted) {
+  let count = 0;
+  for (let y = top; y < bottom; y++) {
+    for (let x = left; x < right; x++) if (isCounted(x, y)) count += 1;
+  }
+
+  return count;
+}
+
+async function choicesTurnsAndTheMapArePlain(page) {
+  for (const scheme of ["dark", "light"]) {
+    await openOn(page, scheme, "Pepper", [...endDays(7), "settle"]);
+    const { colorAt } = await page.picture();
+    const standsOut = (x, y, ratio = plainShape) => contrast(colorAt(x, y), colorAt(2, 2)) >= ratio;
+
+    const tiles = await boxesOf(page, ".choices label");
+    const filled = tiles.filter((tile) => standsOut(tile.left + tile.width / 2, tile.top + 3));
+    assert.deepEqual(filled.map((tile) => tile.text), ["Spoon drawer", "Inched", "Far off"]);
+
+    const turns = await boxesOf(page, ".turns i");
+    const areUnspent = turns.map(({ x, y, width }) => standsOut(x + width / 2, y + width / 2));
+    assert.deepEqual(areUnspent, [true, true, true, false]);
+
+    await expectRingsToMatchTheLegend(page);
+    for (const heading of await boxesOf(page, ".across, .down")) {
+      const ink = countPixels(heading, (x, y) => standsOut(x, y, plainText));
+      assert(ink >= 5 * heading.text.length, `"${heading.text}" is faint in ${scheme}`);
+    }
+
+    // Near its corner, the frame is clear of the rings.
+    const [frame] = await boxesOf(page, ".planned rect");
+    const corner = { ...frame, right: frame.left + 6, bottom: frame.top + 6 };
+    assert(countPixels(corner, standsOut) >= 6, `the cursor is faint in ${scheme}`);
+  }
+}
+
+await runChecks([choicesTurnsAndTheMapArePlain]);
