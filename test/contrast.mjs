@@ -3,7 +3,7 @@
 import assert from "node:assert/strict";
 import { runChecks } from "./support/browser.mjs";
 import { expectRingsToMatchTheLegend } from "./support/colors.mjs";
-import { endDays, openSaved } from "./support/games.mjs";
+import { endDays, openSaved, practice } from "./support/games.mjs";
 
 // These are WCAG's ratios.
 const [plainShape, plainText] = [3, 4.5];
@@ -68,4 +68,43 @@ async function choicesTurnsAndTheMapArePlain(page) {
   }
 }
 
-await runChecks([choicesTurnsAndTheMapArePlain]);
+// What the page shows without words, or draws on its bare background, and how to take each away.
+const cues = [
+  ["label:has(:checked)", (tile) => (tile.control.checked = false)],
+  ["label:has(:focus-visible)", (tile) => tile.control.blur()],
+  [".turns .spent", (turn) => turn.classList.remove("spent")],
+  [".moves .primary", (button) => button.classList.remove("primary")],
+  [".moves .risky", (button) => button.classList.remove("risky")],
+  [".signs .bad", (sign) => sign.classList.remove("bad")],
+  [".legend i, .planned rect, .pin", (shape) => (shape.style.visibility = "hidden")],
+  [".across, .down", (heading) => (heading.style.visibility = "hidden")],
+  ["label:has(:enabled) .glyph, .diary .glyph", (glyph) => (glyph.style.visibility = "hidden")],
+];
+
+// Fewer pixels than this would be a speck.
+const fewestPixels = 20;
+
+async function everyCueIsPlain(page) {
+  const faint = new Set();
+  await page.resize(1280, 1100);
+  for (const scheme of ["dark", "light"]) {
+    await openOn(page, scheme, "Biscuit", [practice(0, 0, 3), practice(5, 3, 0)]);
+    for (const [selector, remove] of cues) {
+      await page.load();
+      await page.run(() => document.querySelector(":checked").focus({ focusVisible: true }));
+      const [boxes, shown] = [await boxesOf(page, selector), await page.picture()];
+      assert(boxes.length > 0, `there's no ${selector}`);
+      await page.run(`(target) => document.querySelectorAll(target).forEach(${remove})`, selector);
+      const removed = await page.picture();
+      const changes = (x, y) => contrast(shown.colorAt(x, y), removed.colorAt(x, y)) >= plainShape;
+      for (const { left, right, top, bottom } of boxes) {
+        const around = { left: left - 3, right: right + 3, top: top - 3, bottom: bottom + 3 };
+        if (countPixels(around, changes) < fewestPixels) faint.add(`${selector} in ${scheme}`);
+      }
+    }
+  }
+
+  assert.deepEqual([...faint], []);
+}
+
+await runChecks([everyCueIsPlain, choicesTurnsAndTheMapArePlain]);
