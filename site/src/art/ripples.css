@@ -8,3 +8,8 @@ path { fill: none; stroke-linejoin: round; }
   from { transform: scale(0.08); opacity: 0.95; }
   60% { opacity: 0.55; }
 }
+
+@media (forced-colors: active) {
+  .glyph path { stroke: currentcolor; }
+  .glyph circle { fill: currentcolor; }
+}

@@ -30,3 +30,10 @@ button { min-height: 2.7rem; padding-inline: 0.4rem; font-size: 0.88rem; font-we
   .moves { --turns-width: 3.5rem; column-gap: 0.15rem; }
   button { padding-inline: 0.1rem; font-size: 0.75rem; }
 }
+
+@media (forced-colors: active) {
+  .turns i { border-color: CanvasText; background: CanvasText; }
+  .turns .spent { border-color: CanvasText; background: Canvas; }
+  .primary, .risky { border-width: 3px; padding-inline: 0; }
+  .risky { border-style: double; }
+}

@@ -55,3 +55,9 @@ label:has(:disabled) { border-style: dashed; background: none; opacity: 0.45; }
 @media (width < 320px) {
   .choices:has(> :nth-child(6)) label { flex-basis: 30%; }
 }
+
+/* Forced colors drop the tint and the shadow that mark a choice. */
+@media (forced-colors: active) {
+  label:has(:checked) { forced-color-adjust: none; border-color: Highlight; background: Highlight; color: HighlightText; box-shadow: none; }
+  label:has(:focus-visible) { outline-color: CanvasText; }
+}

@@ -44,3 +44,7 @@ small { color: var(--soft-ink); }
 @media (width < 320px) {
   .reading { min-height: 18.1rem; }
 }
+
+@media (forced-colors: active) {
+  .bad strong { text-decoration: underline 2px; }
+}

@@ -37,3 +37,10 @@ text { font-size: 12px; }
 .legend li { display: flex; align-items: center; gap: 0.3rem; }
 .legend i { width: 0.8rem; height: 0.8rem; border-radius: 50%; background: var(--mark); }
 .key { color: var(--soft-ink); font-size: 0.8rem; line-height: 1.25; text-align: center; }
+
+/* Forced colors replace the paper and the legend's colors, but leave a drawing's own alone. */
+@media (forced-colors: active) {
+  .across, .down { fill: CanvasText; }
+  .cursor rect { stroke: CanvasText; stroke-width: 2.6; }
+  .legend i { forced-color-adjust: none; outline: 1px solid CanvasText; }
+}
