@@ -1,7 +1,6 @@
 import test_tabs { css, open_tab, wait }
-import ./game { Move }
 import ./helpers { choose, open_game, open_saved, press, save_unheard, signs, storage_key, text_of }
-import ./noise { Noise }
+import ./samples { end_days, hum, slam }
 import ./saving { rules_mark }
 
 with test_tabs
@@ -48,7 +47,7 @@ test "he warns first, and only pushing on is too much" {
 }
 
 test "the advice doesn't blame the player for the stone saw" {
-  tab = open_game(:pepper, 1, List.filled(5, Move.next_day))
+  tab = open_game(:pepper, 1, end_days(5))
   press(tab, "End the day")
   expect text_of(tab, ".story").starts_with("The stone saw starts up.")
   expect signs(tab)[..2] == ["Pulled back", "Tucked under"]
@@ -57,7 +56,6 @@ test "the advice doesn't blame the player for the stone saw" {
 }
 
 test "settling lifts the warning, but the stress that's left spoils an easy noise" {
-  slam = Noise(3, 5, 0)
   tab = open_game(:biscuit, 1, [:settle, :practice(slam), :practice(slam), :next_day])
   expect signs(tab) == ["Soft and loose", "Lying easy", "Sniffs, leaves it"]
   expect text_of(tab, ".advice").starts_with("He's off his food")
@@ -156,7 +154,7 @@ test "a press just after another tab's warning has come in can't push past it" {
 test "a tab that missed a warning shows it, and a double click there can't push past it" {
   tab = open_game(:biscuit, 1)
   choose(tab, "Oak drawer", "Slammed", "Beside him")
-  save_unheard(tab, :biscuit, 1, [:practice(Noise(3, 5, 0))])
+  save_unheard(tab, :biscuit, 1, [:practice(slam)])
   tab.click("Make the noise")
   expect text_of(tab, ".diary .verdict") == "Warning"
   tab.press("enter")
@@ -170,7 +168,7 @@ test "a tab that missed a warning shows it, and a double click there can't push 
 
 test "a tab that was left at the shelter can't erase a game that has begun since" {
   tab = open_tab("/")
-  save_unheard(tab, :pepper, 1, [:practice(Noise(0, 0, 3))])
+  save_unheard(tab, :pepper, 1, [:practice(hum)])
   tab.click("Take Moss home")
   tab.reload()
   expect text_of(tab, ".diary h2") == "Pepper's diary" and text_of(tab, ".total") == "1 noise"
@@ -225,7 +223,7 @@ test "the page fits a phone, and the buttons hold still when he warns" {
 }
 
 test "the buttons hold still for the longest story, of two noises" {
-  tab = open_game(:biscuit, 7, List.filled(15, Move.next_day) + [Move.settle])
+  tab = open_game(:biscuit, 7, end_days(15) + [:settle])
   tab.resize(each(360, 620, 820, 1050, 1280), 900)
   before = tab.bounding_box("End the day")
   press(tab, "End the day")
@@ -235,7 +233,7 @@ test "the buttons hold still for the longest story, of two noises" {
 
 test "the buttons hold still for a story of two noises, with the reminder after its advice" {
   set_time_limit(120s)
-  tab = open_game(:biscuit, 7, List.filled(4, Move.next_day) + [Move.settle])
+  tab = open_game(:biscuit, 7, end_days(4) + [:settle])
   tab.resize(each(280, 320, 360, 820, 1280), 1200)
   before = tab.bounding_box("End the day")
   press(tab, "End the day")
@@ -244,7 +242,7 @@ test "the buttons hold still for a story of two noises, with the reminder after 
 }
 
 test "on a phone, the forecast and all five buttons are in sight at once, and hide no choice" {
-  tab = open_game(:biscuit, 7, List.filled(each(0, 16), Move.next_day))
+  tab = open_game(:biscuit, 7, end_days(each(0, 16)))
   tab.resize(360, 800)
   choose(tab, "Stockpot lid", "Set down", "A room away")
   expect tab.bounding_box(css("h1")).y >= 0.0
@@ -260,7 +258,7 @@ test "on a phone, the forecast and all five buttons are in sight at once, and hi
 }
 
 test "on a small laptop, the buttons hide no choice" {
-  tab = open_game(:biscuit, 7, List.filled(16, Move.next_day))
+  tab = open_game(:biscuit, 7, end_days(16))
   tab.resize(1366, 660)
   expect not tab.bounding_box("Far off").overlaps(tab.bounding_box(css(".act")))
 }
@@ -296,7 +294,7 @@ test "every control that Tab reaches is in sight, in a window of any height" {
 
 test "random clicking and reloading breaks nothing" {
   set_time_limit(120s)
-  tab = open_game(:moss, 5, List.filled(each(0, 16), Move.next_day))
+  tab = open_game(:moss, 5, end_days(each(0, 16)))
   tab.run_random_steps(80)
 }
 
@@ -320,7 +318,7 @@ test "the generator works all week, and the page tells of an accident before it"
 }
 
 test "a dog who's left to meet the stone saw warns, and after a sneeze it's too much" {
-  tab = open_game(:pepper, 7, List.filled(5, Move.next_day))
+  tab = open_game(:pepper, 7, end_days(5))
   press(tab, "End the day")
   expect tab.texts(css(".diary small")).last() == "From the site: shrill, sharp, close by"
   expect tab.texts(css(".diary .verdict"))[7..] == ["Warning"]

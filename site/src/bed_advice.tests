@@ -2,16 +2,11 @@
 import test_tabs { BrowserTab, css }
 import ./game { Move }
 import ./helpers { choose, open_game, press, signs, text_of }
+import ./samples { end_days }
 
 with test_tabs
 
 const reminder = "Keep a turn for moving his bed to the kitchen."
-
-fn open_on(day: Int) -> BrowserTab { open_game(:pepper, 7, List.filled(day, Move.next_day)) }
-
-fn open_in_kitchen_on(day: Int) -> BrowserTab {
-  open_game(:pepper, 7, [Move.move_bed] + List.filled(day, Move.next_day))
-}
 
 fn make_three(tab: BrowserTab, what: Str, how: Str, place: Str) {
   choose(tab, what, how, place)
@@ -23,7 +18,7 @@ fn advice(tab: BrowserTab) -> Text { text_of(tab, ".advice") }
 fn verdicts(tab: BrowserTab) -> List<Text> { tab.texts(css(".diary .verdict")) }
 
 test "the day before the stone saw, each turn reminds me to keep the last one for the kitchen" {
-  tab = open_on(5)
+  tab = open_game(:pepper, 7, end_days(5))
   expect text_of(tab, ".today") == "Saturday, March 13"
   expect advice(tab)
     == "He coped. Now find the stone saw on the map, at number 2, and edge toward it. {reminder}"
@@ -38,7 +33,7 @@ test "the day before the stone saw, each turn reminds me to keep the last one fo
 }
 
 test "keeping going still uses every turn, in spite of the reminder" {
-  tab = open_on(5)
+  tab = open_game(:pepper, 7, end_days(5))
   choose(tab, "Spoon drawer", "Bumped", "A room away")
   press(tab, "Keep going")
   expect verdicts(tab)[7..] == ["Watchful", "Watchful", "Curious", "Curious"]
@@ -50,13 +45,13 @@ test "there's no reminder if no machine comes next, if he can cope with it, or i
     (3, "Monday, March 8", "He coped."),
     (7, "Wednesday, March 17", "Noises like that one will frighten him"),
   )
-  tab = open_on(day)
+  tab = open_game(:pepper, 7, end_days(day))
   expect text_of(tab, ".today") == date
   expect advice(tab).starts_with(said) and not advice(tab).contains(reminder)
 }
 
 test "once he has settled after a panic there's a reminder, unless the pile driver comes next" {
-  tab = open_on(7)
+  tab = open_game(:pepper, 7, end_days(7))
   press(tab, "Let him settle")
   expect advice(tab)
     == "He's off his food, so he's carrying stress, and any noise will seem worse than it is. {reminder}"
@@ -67,7 +62,7 @@ test "once he has settled after a panic there's a reminder, unless the pile driv
 }
 
 test "while he's off his food, the advice says so, and nothing of moving him back" {
-  tab = open_in_kitchen_on(2)
+  tab = open_game(:pepper, 7, [:move_bed] + end_days(2))
   expect text_of(tab, ".today") == "Saturday, March 6"
   make_three(tab, "Stockpot lid", "Swirled", "Close by")
   expect signs(tab)[2] == "Sniffs, leaves it"
@@ -78,7 +73,7 @@ test "while he's off his food, the advice says so, and nothing of moving him bac
 }
 
 test "the advice to move him back to a machine that he copes with says what could go wrong" {
-  tab = open_in_kitchen_on(6)
+  tab = open_game(:pepper, 7, [:move_bed] + end_days(6))
   expect text_of(tab, ".today") == "Monday, March 15"
   make_three(tab, "Teapot lid", "Slid", "A room away")
   expect signs(tab)[2] == "Gobbles his treat"
@@ -89,7 +84,7 @@ test "the advice to move him back to a machine that he copes with says what coul
 }
 
 test "the advice to move him back to a machine that he'd sleep through needs no more words" {
-  tab = open_in_kitchen_on(4)
+  tab = open_game(:pepper, 7, [:move_bed] + end_days(4))
   expect text_of(tab, ".today") == "Wednesday, March 10"
   for _ in 0..3 { press(tab, "Let him settle") }
   expect advice(tab)
@@ -101,7 +96,7 @@ test "the advice to move him to the kitchen says what that costs, and staying ca
     (["Move his bed", "End the day"][..], "Warning", "6 of 40 stars"),
     (["End the day"][..], "Watchful", "8 of 40 stars"),
   )
-  tab = open_on(5)
+  tab = open_game(:pepper, 7, end_days(5))
   make_three(tab, "Teapot lid", "Swirled", "Close by")
   expect advice(tab)
     == "He may not be ready for the stone saw next morning. Move his bed to the kitchen. That takes a turn that he'd have spent settling."

@@ -3,13 +3,14 @@ import ./machines { Machine }
 import ./mornings { Accident }
 import ./props
 import ./room { Room }
+import ./samples { hum, slam }
 
 test "the map starts blank" { expect count_marked(Game(:biscuit, 1), :unknown) == 144 }
 
 test "one noise charts itself and its neighbors, as he'd take them now" {
   // His unease about the first is 15, and about the next three 19, 25 and 26, less what he learned.
-  game = replay(:biscuit, 1, [:practice(Noise(0, 0, 3))])
-  expect mark(game, Noise(0, 0, 3)) == :sleeps
+  game = replay(:biscuit, 1, [:practice(hum)])
+  expect mark(game, hum) == :sleeps
   expect mark(game, Noise(1, 0, 3)) == :sleeps
   expect mark(game, Noise(0, 1, 3)) == :copes
   expect mark(game, Noise(0, 0, 2)) == :copes
@@ -27,7 +28,7 @@ test "a noise beside him charts every distance, but a far one says little about 
 test "a fright takes back ground that he had won" {
   // His unease about the murmur goes from 25 down to 19, and the panic adds 5 to that.
   murmur = Noise(0, 1, 3)
-  var game = replay(:biscuit, 1, [:practice(Noise(0, 0, 3)), :practice(Noise(0, 0, 3))])
+  var game = replay(:biscuit, 1, [:practice(hum), :practice(hum)])
   expect mark(game, murmur) == :sleeps
   for _ in 0..2 { game.play(:practice(Noise(0, 3, 2))) }
   expect game.diary.last()?.reaction == :panic
@@ -36,8 +37,7 @@ test "a fright takes back ground that he had won" {
 
 test "the map leaves out the stress that he's carrying" {
   // The slam is too far from the hum to teach him anything about it, but leaves a stress of 25.
-  hum = Noise(0, 0, 3)
-  game = replay(:biscuit, 1, [:practice(hum), :practice(Noise(3, 5, 0))])
+  game = replay(:biscuit, 1, [:practice(hum), :practice(slam)])
   expect game.dog.would_react(hum) == :curious
   expect mark(game, hum) == :sleeps
 }

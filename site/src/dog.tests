@@ -1,10 +1,12 @@
-// Biscuit's past doesn't touch this noise, so his unease is 48 + 4 * 0 + 10 * 2 - 11 * 3 = 35.
-const tinkle = Noise(0, 2, 3)
+import ./samples { clash, hum, tinkle }
+
 const bang = Noise(5, 5, 0)
 
 test "a calm noise comforts him about others, by how alike they are" {
   before = Dog(:biscuit)
   var dog = copy before
+
+  // His past doesn't touch this noise, so his unease is 48 + 4 * 0 + 10 * 2 - 11 * 3.
   expect dog.unease(tinkle) == 35
   expect dog.practice(tinkle) == :curious
   others = [tinkle, Noise(1, 2, 3), Noise(1, 3, 3), Noise(1, 3, 2), Noise(2, 3, 2)]
@@ -44,8 +46,9 @@ test "each dog's past sets him apart" {
 }
 
 test "each reaction has its own cost, and sleeping through a noise is a relief" {
-  // These are too far apart to teach him about each other. His unease about them is 15, 35 and 55.
-  (hum, rumble, clash) = (Noise(0, 0, 3), Noise(5, 0, 3), Noise(0, 4, 3))
+  // The hum, the rumble and the clash are too far apart to teach him about each other. His unease
+  // about them is 15, 35 and 55.
+  rumble = Noise(5, 0, 3)
   var dog = Dog(:pepper)
   expect dog.practice(rumble) == :curious and dog.stress == 3
   expect dog.practice(hum) == :asleep and dog.stress == 0

@@ -3,6 +3,7 @@ import test_tabs { BrowserTab, css }
 import ./game { Move }
 import ./helpers { choose, open_game, press, signs, text_of }
 import ./noise { Noise }
+import ./samples { end_days }
 
 with test_tabs
 
@@ -38,16 +39,12 @@ test "after a panic, the story, the advice, the signs and the tiles' labels all 
   expect_words_to_fit(tab)
 }
 
-fn days_then_three(days: Int, noise: Noise) -> List<Move> {
-  List.filled(days, Move.next_day) + List.filled(3, Move.practice(noise))
-}
-
 test "the longer advice on his bed fits too, and leaves a phone's buttons in sight" {
   set_time_limit(120s)
   (moves, ending) = each(
-    (List.filled(5, Move.next_day), "to the kitchen."),
-    ([Move.move_bed] + days_then_three(6, Noise(0, 0, 2)), "tip him over."),
-    (days_then_three(5, Noise(0, 1, 1)), "spent settling."),
+    (end_days(5), "to the kitchen."),
+    ([:move_bed] + end_days(6) + List.filled(3, Move.practice(Noise(0, 0, 2))), "tip him over."),
+    (end_days(5) + List.filled(3, Move.practice(Noise(0, 1, 1))), "spent settling."),
   )
   tab = open_game(:pepper, 7, moves)
   expect text_of(tab, ".advice").ends_with(ending)

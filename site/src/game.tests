@@ -1,7 +1,5 @@
 import ./props
-
-const tinkle = Noise(0, 2, 3)
-const slam = Noise(3, 5, 0)
+import ./samples { end_days, hum, slam, tinkle }
 
 test "a day has four turns, and a fifth changes nothing" {
   var game = replay(:biscuit, 1, [:practice(tinkle), :settle, :practice(tinkle), :settle])
@@ -43,13 +41,13 @@ test "keeping going stops at a warning, where one more noise would be too much" 
 }
 
 test "it stops too when his stress builds up to a warning" {
-  game = replay(:biscuit, 7, List.filled(10, Move.next_day) + [Move.keep_going(Noise(3, 0, 2))])
+  game = replay(:biscuit, 7, end_days(10) + [:keep_going(Noise(3, 0, 2))])
   expect game.just_heard().map(entry => entry.reaction) == [:watchful, :watchful, :warning]
   expect game.turns_left == 1
 }
 
 test "keeping going after a warning goes on while he's calm" {
-  game = replay(:biscuit, 1, [:practice(slam), :keep_going(Noise(0, 0, 3))])
+  game = replay(:biscuit, 1, [:practice(slam), :keep_going(hum)])
   expect game.just_heard().map(entry => entry.reaction) == [:watchful, :curious, :curious]
 }
 
@@ -71,7 +69,7 @@ fn quiet_seed() -> u32 {
 }
 
 test "the game ends with the pile driver" (seed: u32) {
-  game = replay(:pepper, seed, List.filled(25, Move.next_day))
+  game = replay(:pepper, seed, end_days(25))
   expect game.is_over() and not game.allows(:settle) and not game.allows(:next_day)
   expect game.diary.last()?.source == :machine(:pile_driver)
   expect Machine.all.map(machine => game.reactions_to(machine).size) == [3, 3, 3, 3, 3, 1]

@@ -4,38 +4,33 @@ import ./noise { Noise, every_noise }
 import ./props
 import ./rescue { Rescue }
 import ./owners
-
-// A rested Biscuit sleeps through the hum, is curious about the tinkle, and so on up to the slam.
-const hum = Move.practice(Noise(0, 0, 3))
-const tinkle = Move.practice(Noise(0, 2, 3))
-const clash = Move.practice(Noise(0, 4, 3))
-const slam = Move.practice(Noise(3, 5, 0))
+import ./samples { clash, end_days, hum, practices, slam, tinkle }
 
 // This is just the generator's noise.
-const tape = Move.practice(Noise(4, 1, 1))
+const tape = Noise(4, 1, 1)
 
 fn advice_after(moves: [Move]) -> Text { advice(replay(:biscuit, 1, moves)) }
 
 test "after a panic, the advice says that the fear has spread" {
-  expect advice_after([slam, slam])
+  expect advice_after(practices([slam, slam]))
     == "Noises like that one will frighten him more now. Let him settle before anything else."
 }
 
 test "a panic on the day's last turn gets its advice too" {
-  expect advice_after([:settle, :settle, slam, slam])
+  expect advice_after([:settle, :settle, :practice(slam), :practice(slam)])
     == "Noises like that one will frighten him more now. That's all for today, so let him sleep."
 }
 
 test "so does a panic at a machine" {
-  game = replay(:biscuit, 1, List.filled(15, Move.next_day))
+  game = replay(:biscuit, 1, end_days(15))
   expect game.reactions_to(:jackhammer) == [:panic]
   expect advice(game).starts_with("Noises like that one will frighten him more now.")
 }
 
 test "after a warning, the advice blames the noise or the stress, as his ears do" {
-  expect advice_after([slam])
+  expect advice_after([:practice(slam)])
     == "His ears say that the noise is too big a step. Let him settle, then try a gentler one."
-  expect advice_after([slam, :settle, clash])
+  expect advice_after([:practice(slam), :settle, :practice(clash)])
     == "His ears say that he'd manage it rested, but his stress tipped him over. Let him settle."
 }
 
@@ -73,7 +68,7 @@ test "after a warning from a machine or an accident, the advice speaks of no ste
     for seed in 0..=24 {
       var game = Game(rescue, u32(seed))
       while game.day < 17 {
-        for _ in 0..seed % 4 { game.play(slam) }
+        for _ in 0..seed % 4 { game.play(:practice(slam)) }
         var dog = copy game.dog
         game.play(:next_day)
         entry = game.fresh_entry() else continue
@@ -103,40 +98,42 @@ test "after a warning from a machine or an accident, the advice speaks of no ste
 
 test "each calm reaction has its own advice" {
   expect advice_after([]).starts_with("Begin with something gentle")
-  expect advice_after([hum]).starts_with("That one's easy now")
-  expect advice_after([tinkle]).starts_with("That did him good")
-  expect advice_after([clash]).starts_with("That's his edge.")
-  expect advice_after([clash, :settle]).starts_with("He's ready when you are.")
-  expect advice_after([hum, hum, hum, hum]).starts_with("That's all for today.")
-}
-
-// Pepper on a day of the seed 7, with no practice behind him.
-fn pepper_on(day: Int, moves: List<Move> = []) -> Game {
-  replay(:pepper, 7, List.filled(day, Move.next_day) + moves)
+  expect advice_after([:practice(hum)]).starts_with("That one's easy now")
+  expect advice_after([:practice(tinkle)]).starts_with("That did him good")
+  expect advice_after([:practice(clash)]).starts_with("That's his edge.")
+  expect advice_after([:practice(clash), :settle]).starts_with("He's ready when you are.")
+  expect advice_after(practices([hum, hum, hum, hum])).starts_with("That's all for today.")
 }
 
 test "only the last turn before a machine arrives brings a reminder of it" {
   // The washing machine has shown that he can cope with it, so his bed can stay.
   reminder = "The generator comes next. He'll take it best if he goes to bed relaxed."
-  expect advice(pepper_on(2, [:settle, :settle, :settle])) == reminder
-  expect advice(pepper_on(2, [:settle, :settle])) != reminder
-  expect advice(pepper_on(1, [:settle, :settle, :settle])) != reminder
+  expect advice(replay(:pepper, 7, end_days(2) + [:settle, :settle, :settle])) == reminder
+  expect advice(replay(:pepper, 7, end_days(2) + [:settle, :settle])) != reminder
+  expect advice(replay(:pepper, 7, end_days(1) + [:settle, :settle, :settle])) != reminder
 }
 
 test "the last turn before a machine that's not known, or upsets him, suggests the kitchen" {
   (day, marked) = each((5, chart.Mark.unknown), (6, chart.Mark.upset))
-  game = pepper_on(day, [:settle, :settle, :settle])
+  game = replay(:pepper, 7, end_days(day) + [:settle, :settle, :settle])
   expect mark(game, Machine.saw.noise) == marked
   expect advice(game)
     == "He may not be ready for the stone saw next morning. Move his bed to the kitchen. That takes a turn that he'd have spent settling."
 
   // Before the last turn, there's only the reminder.
-  earlier = advice(pepper_on(day, [:settle, :settle]))
+  earlier = advice(replay(:pepper, 7, end_days(day) + [:settle, :settle]))
   expect earlier.strip_suffix(reminder)?.contains("his bed") == false
 
   // He's there already, or he's warning.
-  others: [[Move]] = [[:settle, :settle, :move_bed], [:settle, :settle, slam], [:move_bed], [slam]]
-  for moves in others { expect not advice(pepper_on(day, moves)).contains("his bed") }
+  others: [[Move]] = [
+    [:settle, :settle, :move_bed],
+    [:settle, :settle, :practice(slam)],
+    [:move_bed],
+    [:practice(slam)],
+  ]
+  for moves in others {
+    expect not advice(replay(:pepper, 7, end_days(day) + moves)).contains("his bed")
+  }
 }
 
 test "there's a reminder just where a last turn would advise the kitchen" (
@@ -144,7 +141,7 @@ test "there's a reminder just where a last turn would advise the kitchen" (
   day: Day,
   moves: List<Move>,
 ) {
-  game = replay(rescue, 7, List.filled(day, Move.next_day) + moves)
+  game = replay(rescue, 7, end_days(day) + moves)
   var at_last_turn = copy game
   for _ in 1..game.turns_left { at_last_turn.play(:settle) }
   would_advise = advice(at_last_turn).contains("Move his bed to the kitchen")
@@ -154,7 +151,7 @@ test "there's a reminder just where a last turn would advise the kitchen" (
 
 test "the last turn in the kitchen before a machine that he can manage suggests moving back" {
   (day, marked, ending) = each((2, chart.Mark.copes, " {caution}"), (4, chart.Mark.sleeps, ""))
-  game = pepper_on(day, [:settle, :settle, :move_bed])
+  game = replay(:pepper, 7, end_days(day) + [:settle, :settle, :move_bed])
   expect mark(game, Machine.generator.noise) == marked
   expect advice(game)
     == "The map says that he can manage the generator. Move his bed back, for more stars.{ending}"
@@ -169,7 +166,7 @@ test "on any last turn, the advice on his bed heeds his appetite, and says what 
   start: List<Move> = if is_in_kitchen { [:move_bed] } else { [] }
   practice = Move.practice(props.nearest_practice(noise))
   for last in [practice, Move.settle] {
-    game = replay(rescue, 7, start + List.filled(day, Move.next_day) + [practice, practice, last])
+    game = replay(rescue, 7, start + end_days(day) + [practice, practice, last])
     said = advice(game)
     is_sent_back = said.contains("Move his bed back")
     marked = machines.working_on(min(day + 1, 18)).map(machine => mark(game, machine.noise))
@@ -180,23 +177,23 @@ test "on any last turn, the advice on his bed heeds his appetite, and says what 
 }
 
 test "the kitchen comes before his appetite, and isn't suggested for the pile driver" {
-  stressed = pepper_on(5, [slam, slam, :settle])
+  stressed = replay(:pepper, 7, end_days(5) + [:practice(slam), :practice(slam), :settle])
   expect signs_of(stressed.dog).appetite == :turns_away and advice(stressed).contains("kitchen")
-  expect advice(pepper_on(17, [:settle, :settle, :settle]))
+  expect advice(replay(:pepper, 7, end_days(17) + [:settle, :settle, :settle]))
     == "The pile driver comes next. He'll take it best if he goes to bed relaxed."
 }
 
 test "the advice points toward a machine until its last morning" {
-  expect advice(pepper_on(3))
+  expect advice(replay(:pepper, 7, end_days(3)))
     == "He coped. Now find the generator on the map, at number 1, and edge toward it."
-  expect advice(pepper_on(5))
+  expect advice(replay(:pepper, 7, end_days(5)))
     == "He coped. Now find the stone saw on the map, at number 2, and edge toward it. {reminder}"
-  expect advice(pepper_on(6, [:settle, :settle]))
+  expect advice(replay(:pepper, 7, end_days(6) + [:settle, :settle]))
     == "He's ready when you are. Work toward the stone saw, at number 2 on the map, a step at a time. {reminder}"
 }
 
 test "it passes over a machine that he'd sleep through" {
-  game = pepper_on(3, [tape, :settle])
+  game = replay(:pepper, 7, end_days(3) + [:practice(tape), :settle])
   expect mark(game, Machine.generator.noise) == :sleeps
   expect advice(game).contains("Work toward the stone saw")
 }
@@ -214,20 +211,23 @@ test "whenever no earlier machine needs work, the advice names the pile driver" 
 }
 
 test "sleeping through an accident brings no step up, and nor does moving his bed" {
-  game = replay(:biscuit, 7, [tape, tape, tape, :next_day])
+  game = replay(:biscuit, 7, [:practice(tape), :practice(tape), :practice(tape), :next_day])
   expect game.diary.last() is some(Entry { source: :accident(:washer), reaction: :asleep, .. })
   expect advice(game).starts_with("He's ready when you are.")
-  expect advice_after([hum]).contains("a step up")
-  expect advice_after([hum, :move_bed]).starts_with("He's ready when you are.")
+  expect advice_after([:practice(hum)]).contains("a step up")
+  expect advice_after([:practice(hum), :move_bed]).starts_with("He's ready when you are.")
 }
 
 test "the story tells of the last thing that happened" {
   expect story(Game(:biscuit, 1)).starts_with("Biscuit has found his bed")
-  expect story(replay(:biscuit, 1, [hum]))
+  expect story(replay(:biscuit, 1, [:practice(hum)]))
     == "Teapot lid, slid, far off. Biscuit sleeps right through it."
-  expect story(replay(:biscuit, 1, [hum, :settle])).starts_with("Biscuit has a quiet while")
-  expect story(replay(:biscuit, 1, [hum, :move_bed])) == "You move Biscuit's bed to the kitchen."
-  expect story(replay(:biscuit, 1, [:move_bed, slam, :move_bed]))
+  expect story(replay(:biscuit, 1, [:practice(hum), :settle]))
+    .starts_with("Biscuit has a quiet while")
+  expect story(replay(:biscuit, 1, [:practice(hum), :move_bed]))
+    == "You move Biscuit's bed to the kitchen."
+  expect story(replay(:biscuit, 1, [:move_bed, :practice(slam), :move_bed]))
     == "You move Biscuit's bed to the living room. He's still upset by the last noise."
-  expect story(replay(:pepper, 2, [:next_day, hum, :next_day])) == "Saturday begins quietly."
+  expect story(replay(:pepper, 2, [:next_day, :practice(hum), :next_day]))
+    == "Saturday begins quietly."
 }

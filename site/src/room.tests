@@ -1,8 +1,8 @@
 import test_tabs { BrowserTab, css }
-import ./game { Move }
 import ./helpers { choose, open_game, press, signs, text_of }
 import ./machines { Machine }
 import ./mornings { Accident }
+import ./samples { end_days }
 
 with test_tabs
 
@@ -31,7 +31,7 @@ test "moving his bed is no noise and no rest, so a warning still stands" {
 }
 
 test "the advice sends him to the kitchen for the stone saw, and back once he has coped" {
-  tab = open_game(:pepper, 7, List.filled(5, Move.next_day))
+  tab = open_game(:pepper, 7, end_days(5))
   for _ in 0..3 { press(tab, "Let him settle") }
   expect text_of(tab, ".advice")
     .ends_with("Move his bed to the kitchen. That takes a turn that he'd have spent settling.")
@@ -64,7 +64,7 @@ test "the kitchen has its own noises, and his signs go by the morning's later no
 }
 
 test "the kitchen is no escape from the pile driver" {
-  tab = open_game(:pepper, 7, [Move.move_bed] + List.filled(18, Move.next_day))
+  tab = open_game(:pepper, 7, [:move_bed] + end_days(18))
   expect last_lines(tab, 1)
     == ["The pile driver starts up | From the site: very deep, explosive, close by | Too much"]
 }

@@ -1,9 +1,8 @@
 import test_tabs { BrowserTab, css, open_tab, wait }
 import ./helpers { choose, open_game, save_unheard, text_of }
+import ./samples { end_days, slam }
 
 with test_tabs
-
-const slam = Move.practice(Noise(3, 5, 0))
 
 // The ways that a warning can come onto the screen of a page that's open.
 type Arrival =
@@ -20,12 +19,12 @@ fn just_warned(arrival: Arrival) -> BrowserTab {
   tab = match arrival {
     :refused_adoption => open_tab("/")
     :refused_erasure => open_game(:moss, 2)
-    :morning => open_game(:biscuit, 1, List.filled(14, Move.next_day))
+    :morning => open_game(:biscuit, 1, end_days(14))
     else => open_game(:biscuit, 1)
   }
 
   if arrival is :refused_move | :refused_adoption | :refused_erasure {
-    save_unheard(tab, :biscuit, 1, [slam])
+    save_unheard(tab, :biscuit, 1, [:practice(slam)])
   }
 
   match arrival {

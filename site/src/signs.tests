@@ -1,6 +1,5 @@
 import ./noise { Noise }
-
-const tinkle = Noise(0, 2, 3)
+import ./samples { tinkle }
 
 test "a rested dog meets an easy noise with pricked ears, a wag and a good appetite" {
   var dog = Dog(:biscuit)

@@ -1,7 +1,7 @@
 import test_tabs
-import ./game { Move }
 import ./helpers { choose, open_game, press, save_unheard, signs, text_of }
 import ./noise { Noise }
+import ./samples { end_days, hum, slam }
 import ./voice { voice_of }
 
 data SilentSpeaker {}
@@ -50,7 +50,7 @@ test "nothing sounds until sound is on, and then just what he hears"
 }
 
 test "an accident sounds first, and then the machine" with test_tabs, Speaker = SilentSpeaker {} {
-  tab = open_game(:pepper, 7, List.filled(4, Move.next_day))
+  tab = open_game(:pepper, 7, end_days(4))
   tab.click("Sound")
   press(tab, "End the day")
   (bottles, generator) = (Noise(1, 4, 3), Noise(4, 1, 1))
@@ -72,7 +72,7 @@ test "keeping going sounds each noise, a second apart" with test_tabs, Speaker =
 
 test "moving his bed makes no sound, and the next morning's is as he hears it"
     with test_tabs, Speaker = SilentSpeaker {} {
-  tab = open_game(:pepper, 7, [:practice(Noise(3, 5, 0))])
+  tab = open_game(:pepper, 7, [:practice(slam)])
   tab.click("Sound")
   for button in ["Move his bed", "End the day"] { press(tab, button) }
   washer = Noise(4, 1, 1)
@@ -82,7 +82,7 @@ test "moving his bed makes no sound, and the next morning's is as he hears it"
 test "a move that's refused makes no sound" with test_tabs, Speaker = SilentSpeaker {} {
   tab = open_game(:pepper, 2)
   tab.click("Sound")
-  save_unheard(tab, :pepper, 2, [:practice(Noise(0, 0, 3))])
+  save_unheard(tab, :pepper, 2, [:practice(hum)])
   press(tab, "Make the noise")
   expect tab.is_visible("3 turns left") and Speaker.sound.calls.is_empty()
 }

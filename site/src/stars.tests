@@ -1,9 +1,10 @@
 import ./game { Move, replay }
+import ./samples { end_days }
 
 fn by_machine(game: Game) -> List<Int> { Machine.all.map(machine => from_machine(game, machine)) }
 
 test "a calm morning earns two stars in the living room, and one in the kitchen" {
-  generator_week = List.filled(5, Move.next_day)
+  generator_week = end_days(5)
   expect total(replay(:pepper, 7, generator_week)) == 6
   expect total(replay(:pepper, 7, generator_week + [Move.next_day])) == 6
   expect total(replay(:pepper, 7, generator_week + [Move.move_bed, Move.next_day])) == 7
@@ -15,9 +16,8 @@ test "moving his bed afterward doesn't change what a morning earned" {
 }
 
 test "with no practice, the kitchen earns a little from three machines" {
-  expect by_machine(replay(:pepper, 7, List.filled(18, Move.next_day))) == [6, 0, 0, 0, 0, 0]
-  expect by_machine(replay(:pepper, 7, [Move.move_bed] + List.filled(18, Move.next_day)))
-    == [3, 3, 0, 3, 0, 0]
+  expect by_machine(replay(:pepper, 7, end_days(18))) == [6, 0, 0, 0, 0, 0]
+  expect by_machine(replay(:pepper, 7, [:move_bed] + end_days(18))) == [3, 3, 0, 3, 0, 0]
 }
 
 test "the pile driver earns the same in either room" (room: Room) {

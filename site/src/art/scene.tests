@@ -1,6 +1,6 @@
 import test_tabs { BrowserTab, css }
-import ../game { Move }
 import ../helpers { choose, open_game, press, text_of }
+import ../samples { end_days, slam }
 import ./ripple_shape { ring }
 
 with test_tabs
@@ -34,7 +34,7 @@ test "an accident has ripples too" {
 }
 
 test "a morning with an accident and a machine has the ripples of both, in order" {
-  tab = open_game(:pepper, 7, List.filled(4, Move.next_day))
+  tab = open_game(:pepper, 7, end_days(4))
   press(tab, "End the day")
   expect text_of(tab, ".burst text") == "clang! | brrrm"
   for (color, delay) in [("#d9692b", "0ms"), ("#5a4aa8", "1000ms")] {
@@ -68,7 +68,7 @@ test "each machine has a still ripple of its own depth and suddenness, until he 
     (15, "#94459a", 5),
     (18, "#273a80", 5),
   )
-  tab = open_game(:pepper, 1, List.filled(day, Move.next_day))
+  tab = open_game(:pepper, 1, end_days(day))
   expect tab.attribute(css(".burst .halo"), "stroke") == color
   expect tab.attribute(css(".burst .halo path:first-child"), "d") == ring(44.0, suddenness)
   if day < 18 {
@@ -78,7 +78,7 @@ test "each machine has a still ripple of its own depth and suddenness, until he 
 }
 
 test "with reduced motion, a still ripple goes around the stone saw" {
-  tab = open_game(:pepper, 1, List.filled(5, Move.next_day))
+  tab = open_game(:pepper, 1, end_days(5))
   tab.set_reduced_motion(true)
   press(tab, "End the day")
   (ripple, saw) = (tab.bounding_box(css(".burst .halo")), tab.bounding_box(css(".scene .machine")))
@@ -137,7 +137,7 @@ test "in the kitchen too, a practice is drawn at its distance from him" {
 test "from the kitchen, a far-off practice is in the garden, clear of every machine" {
   // The digger comes on day 9, which is March 22.
   day = each(3, 6, 9, 12, 15)
-  tab = open_game(:pepper, 7, [Move.move_bed] + List.filled(day, Move.next_day))
+  tab = open_game(:pepper, 7, [:move_bed] + end_days(day))
   machine = tab.bounding_box(css(".scene .machine"))
 
   // The thunder tape has the widest ripple.
@@ -150,7 +150,7 @@ test "from the kitchen, a far-off practice is in the garden, clear of every mach
 
 test "the site shows the latest machine to have come" {
   (day, working) = each((5, "generator"), (6, "saw"), (18, "pile_driver"))
-  tab = open_game(:pepper, 1, List.filled(day, Move.next_day))
+  tab = open_game(:pepper, 1, end_days(day))
   expect tab.attribute(css(".scene .machine"), "data-machine") == working
 }
 
@@ -162,7 +162,7 @@ test "a warning really lowers his head and tucks his tail" {
   easy.close()
 
   // A page that opens on the warning has no movement to wait for.
-  warned = open_game(:biscuit, 1, [:practice(Noise(3, 5, 0))])
+  warned = open_game(:biscuit, 1, [:practice(slam)])
   expect warned.bounding_box(head).y > easy_head.y + 5.0
   expect warned.bounding_box(tail).width < easy_tail.width / 2.0
 }

@@ -3,15 +3,14 @@ import ../game { Move }
 import ../helpers { open_game, press, signs, text_of }
 import ../noise { Noise }
 import ../owners
+import ../samples { clash, end_days, hum, practices, slam }
 
 with test_tabs
 
 test "a dog who was left alone isn't ready, and the figures count only practice" {
-  hum = Move.practice(Noise(0, 0, 3))
-  slam = Move.practice(Noise(3, 5, 0))
-  moves =
-    [hum, hum, hum, slam, :next_day, slam, slam, :settle, slam] + List.filled(16, Move.next_day)
-  tab = open_game(:biscuit, 1, moves)
+  monday = practices([hum, hum, hum, slam])
+  wednesday = practices([slam, slam]) + [:settle, :practice(slam)]
+  tab = open_game(:biscuit, 1, monday + [:next_day] + wednesday + end_days(16))
   expect text_of(tab, ".today") == "Saturday, April 10"
   press(tab, "End the day")
   expect text_of(tab, ".ending h2") == "He wasn't ready" and tab.is_focused(css(".ending h2"))
@@ -43,7 +42,7 @@ test "the ending goes by how he takes the pile driver" {
     (16, "He wagged at the pile driver", "another of those games with treats."),
     (18, "He slept through the pile driver", "He'll never know what you did."),
   )
-  moves = owners.moves_of(:careful, :pepper, 4)[..5 * days] + List.filled(18 - days, Move.next_day)
+  moves = owners.moves_of(:careful, :pepper, 4)[..5 * days] + end_days(18 - days)
   tab = open_game(:pepper, 4, moves)
   expect text_of(tab, ".ending h2") == title and text_of(tab, ".ending > p").ends_with(last_words)
 }
@@ -51,7 +50,7 @@ test "the ending goes by how he takes the pile driver" {
 // A careful owner stops after some days, and crams thunder tapes into the last Saturday.
 fn crammed(careful_days: Int, tapes: Int) -> List<Move> {
   owners.moves_of(:careful, :pepper, 3)[..5 * careful_days]
-    + List.filled(17 - careful_days, Move.next_day)
+    + end_days(17 - careful_days)
     + List.filled(tapes, Move.practice(Noise(5, 3, 0)))
     + [Move.next_day]
 }
@@ -74,8 +73,7 @@ test "a bad ending blames his stress if he'd have coped rested, and too little p
 }
 
 test "sleeping, curious and watchful practices all count as calm" {
-  practices = [Noise(0, 0, 3), Noise(5, 0, 3), Noise(0, 4, 3)].map(noise => Move.practice(noise))
-  tab = open_game(:pepper, 1, practices + List.filled(18, Move.next_day))
+  tab = open_game(:pepper, 1, practices([hum, Noise(5, 0, 3), clash]) + end_days(18))
   expect tab.texts(css(".diary .verdict"))[..3] == ["Slept", "Curious", "Watchful"]
   expect tab.texts(css(".ending dd"))[1..] == ["3", "0", "0"]
 }
@@ -85,7 +83,7 @@ test "the ending has the total, and each machine's stars" {
     (Move.settle, 6, "6 of 6 | 0 of 6 | 0 of 6 | 0 of 6 | 0 of 6 | 0 of 10"),
     (Move.move_bed, 9, "3 of 6 | 3 of 6 | 0 of 6 | 3 of 6 | 0 of 6 | 0 of 10"),
   )
-  tab = open_game(:pepper, 7, [bed] + List.filled(18, Move.next_day))
+  tab = open_game(:pepper, 7, [bed] + end_days(18))
   expect text_of(tab, ".ending :is(h2, h3)") == "He wasn't ready | {total} of 40 stars"
   expect text_of(tab, ".stars li span")
     == "Generator | Stone saw | Digger | Scaffolding | Jackhammer | Pile driver"

@@ -1,6 +1,6 @@
 import test_tabs { BrowserTab, css }
-import ../game { Move }
 import ../helpers { choose, open_game, open_saved, press, signs, storage_key, text_of }
+import ../samples { end_days }
 
 with test_tabs
 
@@ -69,7 +69,7 @@ test "keeping going stops at a warning and shows it, and each push past one take
 
 test "a warning that comes after calm noises is told in full, and the buttons hold still" {
   set_time_limit(120s)
-  tab = open_game(:biscuit, 7, List.filled(10, Move.next_day))
+  tab = open_game(:biscuit, 7, end_days(10))
   tab.resize(each(360, 620, 820, 1050, 1280), 900)
   choose(tab, "Oak drawer", "Inched", "A room away")
   before = tab.bounding_box("Keep going")

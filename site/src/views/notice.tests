@@ -1,6 +1,6 @@
 import test_tabs { css }
-import ../game { Move }
 import ../helpers { open_game, press, text_of }
+import ../samples { end_days }
 
 with test_tabs
 
@@ -33,7 +33,7 @@ test "a machine comes on its date, and the notice then says how he took it" {
 }
 
 test "the notice marks the machine at work, and has each of its mornings and the stars" {
-  tab = open_game(:pepper, 7, List.filled(3, Move.next_day))
+  tab = open_game(:pepper, 7, end_days(3))
   for (working, mornings, score) in [
     ("Generator", "Watchful | Wed | Sat", 2),
     ("Generator", "Watchful | Curious | Sat", 4),
@@ -52,7 +52,7 @@ test "the notice marks the machine at work, and has each of its mornings and the
 }
 
 test "the notice and the map's pins keep their distances while he's in the kitchen" {
-  tab = open_game(:pepper, 7, List.filled(5, Move.next_day))
+  tab = open_game(:pepper, 7, end_days(5))
   (notice, pin) = (text_of(tab, ".notice small"), css(".pin[data-machine=saw] circle"))
   ring = tab.attribute(pin, "cx")
   for button in ["Move his bed", "End the day"] { press(tab, button) }

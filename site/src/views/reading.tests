@@ -2,14 +2,12 @@ import test_tabs { css, wait }
 import ../game { Move }
 import ../helpers { choose, open_game, signs, text_of }
 import ../noise { Noise }
+import ../samples { clash, hum, practices, slam }
 
 with test_tabs
 
-// Biscuit's unease about these is 15, 55, 61 and 110.
-const hum = Move.practice(Noise(0, 0, 3))
-const clash = Move.practice(Noise(0, 4, 3))
-const thud = Move.practice(Noise(5, 3, 3))
-const slam = Move.practice(Noise(3, 5, 0))
+// Biscuit's unease about this is 61, which is only just enough for a warning.
+const thud = Noise(5, 3, 3)
 
 // The three signs in words, with a ! after each that's picked out as bad.
 fn reading_after(moves: List<Move>) -> Text {
@@ -19,19 +17,21 @@ fn reading_after(moves: List<Move>) -> Text {
 }
 
 test "each sign has its own words, and the bad ones are picked out" {
-  expect reading_after([hum]) == "Soft and loose | Lying easy | Gobbles his treat"
-  expect reading_after([clash]) == "Out to the sides | Stiff and still | Gobbles his treat"
-  expect reading_after([clash, clash]) == "Pricked up | Stiff and still | Nibbles slowly"
-  expect reading_after([thud]) == "Pulled back! | Tucked under! | Sniffs, leaves it!"
-  expect reading_after([slam, slam]) == "Pinned flat! | Tucked, trembling! | Won't look at it!"
+  expect reading_after([:practice(hum)]) == "Soft and loose | Lying easy | Gobbles his treat"
+  expect reading_after([:practice(clash)])
+    == "Out to the sides | Stiff and still | Gobbles his treat"
+  expect reading_after(practices([clash, clash])) == "Pricked up | Stiff and still | Nibbles slowly"
+  expect reading_after([:practice(thud)]) == "Pulled back! | Tucked under! | Sniffs, leaves it!"
+  expect reading_after(practices([slam, slam]))
+    == "Pinned flat! | Tucked, trembling! | Won't look at it!"
 }
 
 test "the panel and the noise's buttons stand out just while he's warning" {
   (moves, is_warning) = each(
-    ([clash, clash], false),
-    ([clash, thud], true),
-    ([slam, slam], true),
-    ([slam, Move.settle], false),
+    (practices([clash, clash]), false),
+    (practices([clash, thud]), true),
+    (practices([slam, slam]), true),
+    (practices([slam]) + [:settle], false),
   )
   tab = open_game(:biscuit, 1, moves)
   expect tab.is_visible(css(".reading.troubled")) == is_warning
@@ -43,9 +43,9 @@ test "the panel and the noise's buttons stand out just while he's warning" {
 test "his dish has a heart when he gobbles, and is pushed aside when he won't look" {
   (heart, pushed_dish) =
     (css(".lens path[fill='#ea7f86']"), css(".lens g[transform*='rotate(16)']"))
-  eager = open_game(:biscuit, 1, [hum])
+  eager = open_game(:biscuit, 1, [:practice(hum)])
   expect eager.count(heart) == 1 and eager.count(pushed_dish) == 0
-  frightened = open_game(:biscuit, 1, [slam, slam])
+  frightened = open_game(:biscuit, 1, practices([slam, slam]))
   expect frightened.count(heart) == 0 and frightened.count(pushed_dish) == 1
 }
 

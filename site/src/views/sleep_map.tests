@@ -2,6 +2,7 @@ import test_tabs { BrowserTab, css }
 import ../game
 import ../helpers { choose, open_game, press, text_of }
 import ../owners
+import ../samples { slam }
 
 with test_tabs
 
@@ -74,7 +75,7 @@ test "halfway through a game, every ring shows its own noise's mark" {
 
 test "the forecast is for the noise that's set up, at its own distance" {
   // He's watchful of the first, which takes his unease to 28 beside him and 10 far off.
-  tab = open_game(:moss, 1, [:practice(Noise(0, 0, 0)), :practice(Noise(3, 5, 0))])
+  tab = open_game(:moss, 1, [:practice(Noise(0, 0, 0)), :practice(slam)])
   expect text_of(tab, ".forecast") == "Oak drawer, slammed, beside him: It would upset him."
   choose(tab, "Teapot lid", "Slid", "Beside him")
   expect text_of(tab, ".forecast") == "Teapot lid, slid, beside him: Rested, he'd cope with it."
@@ -113,7 +114,6 @@ test "comfort and fear wash over the same ripples, and a warning over none" {
   noise = Noise(0, 0, 0)
   calm = open_game(:moss, 1, [:practice(noise)])
   expect calm.count(css(".wash.comfort")) == 10 and calm.count(css(".wash.fear")) == 0
-  slam = Noise(3, 5, 0)
   warned = open_game(:moss, 1, [:practice(slam)])
   expect warned.count(css(".wash")) == 0
     and rings(warned, "3-5") == ["upset", "upset", "upset", "upset"]
