@@ -1,5 +1,7 @@
 import test_tabs { css, open_tab, wait }
-import ./helpers { choose, open_game, open_saved, press, save_unheard, signs, storage_key, text_of }
+import ./helpers {
+  choose, open_game, open_saved, press, save_unheard, signs, storage_key, text_of, verdicts,
+}
 import ./samples { end_days, hum, slam }
 import ./saving { rules_mark }
 
@@ -321,10 +323,10 @@ test "a dog who's left to meet the stone saw warns, and after a sneeze it's too 
   tab = open_game(:pepper, 7, end_days(5))
   press(tab, "End the day")
   expect tab.texts(css(".diary small")).last() == "From the site: shrill, sharp, close by"
-  expect tab.texts(css(".diary .verdict"))[7..] == ["Warning"]
+  expect verdicts(tab)[7..] == ["Warning"]
   press(tab, "End the day")
   expect text_of(tab, ".story").starts_with("You sneeze.")
-  expect tab.texts(css(".diary .verdict"))[8..] == ["Warning", "Too much"]
+  expect verdicts(tab)[8..] == ["Warning", "Too much"]
   for _ in 7..18 { press(tab, "End the day") }
   expect text_of(tab, ".total") == "27 noises" and text_of(tab, ".ending h2") == "He wasn't ready"
 }

@@ -1,7 +1,7 @@
 // What the page advises about his bed, and what comes of following it. The dog is Pepper, seed 7.
 import test_tabs { BrowserTab, css }
 import ./game { Move }
-import ./helpers { choose, open_game, press, signs, text_of }
+import ./helpers { choose, open_game, press, signs, text_of, verdicts }
 import ./samples { end_days }
 
 with test_tabs
@@ -14,8 +14,6 @@ fn make_three(tab: BrowserTab, what: Str, how: Str, place: Str) {
 }
 
 fn advice(tab: BrowserTab) -> Text { text_of(tab, ".advice") }
-
-fn verdicts(tab: BrowserTab) -> List<Text> { tab.texts(css(".diary .verdict")) }
 
 test "the day before the stone saw, each turn reminds me to keep the last one for the kitchen" {
   tab = open_game(:pepper, 7, end_days(5))

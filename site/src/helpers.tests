@@ -42,4 +42,7 @@ pub fn choose(tab: BrowserTab, what: Str, how: Str, place: Str) {
 
 pub fn signs(tab: BrowserTab) -> List<Text> { tab.texts(css(".signs strong")) }
 
+// How he took each noise in the diary.
+pub fn verdicts(tab: BrowserTab) -> List<Text> { tab.texts(css(".diary .verdict")) }
+
 pub fn text_of(tab: BrowserTab, selector: Str) -> Text { tab.texts(css(selector)).join(" | ") }

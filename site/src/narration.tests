@@ -199,15 +199,14 @@ test "it passes over a machine that he'd sleep through" {
 }
 
 test "whenever no earlier machine needs work, the advice names the pile driver" {
-  moves = owners.moves_of(:advised, :pepper, 7)
-  expect advice(replay(:pepper, 7, moves[..5 * 17]))
+  expect advice(replay(:pepper, 7, owners.moves_of(:advised, :pepper, 7, until: 17)))
     == "He coped. Now find the pile driver on the map, at number 6, and edge toward it."
 
   // The jackhammer still has a morning to come, but he'd sleep through it.
-  game = replay(:pepper, 7, moves[..5 * 16] + [Move.settle])
+  game = replay(:pepper, 7, owners.moves_of(:advised, :pepper, 7, until: 16) + [:settle])
   expect game.day == 16 and mark(game, Machine.jackhammer.noise) == :sleeps
   expect advice(game).contains("Work toward the pile driver, at number 6")
-  expect next_goal(replay(:pepper, 7, moves)) == :pile_driver
+  expect next_goal(replay(:pepper, 7, owners.moves_of(:advised, :pepper, 7))) == :pile_driver
 }
 
 test "sleeping through an accident brings no step up, and nor does moving his bed" {

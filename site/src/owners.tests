@@ -1,4 +1,5 @@
 // Ways to play a whole game, each going only by what the page shows.
+import ./calendar { Day, last_day }
 import ./chart
 import ./game { Game, Move }
 import ./machines { Machine }
@@ -12,9 +13,10 @@ import ./signs { signs_of }
 // they keep his bed.
 pub type Owner = idle | reckless | timid | careful | advised | pile_driver_only | kitchen_only
 
-pub fn moves_of(owner: Owner, rescue: Rescue, seed: u32) -> List<Move> {
+// The moves that bring the game to the morning of a day.
+pub fn moves_of(owner: Owner, rescue: Rescue, seed: u32, until: Day = last_day) -> List<Move> {
   var game = Game(rescue, seed), moves = List<Move>(), last_named = Machine.generator
-  while not game.is_over() {
+  while game.day < until {
     last_named = machine_named(advice(game)) else last_named
     move = next_move(owner, game, last_named)
     game.play(move)

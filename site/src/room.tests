@@ -1,5 +1,5 @@
 import test_tabs { BrowserTab, css }
-import ./helpers { choose, open_game, press, signs, text_of }
+import ./helpers { choose, open_game, press, signs, text_of, verdicts }
 import ./machines { Machine }
 import ./mornings { Accident }
 import ./samples { end_days }
@@ -60,7 +60,7 @@ test "the kitchen has its own noises, and his signs go by the morning's later no
   expect signs(tab)[1] == "Stiff and still"
   choose(tab, "Stockpot lid", "Dropped", "Beside him")
   press(tab, "Make the noise")
-  expect tab.texts(css(".diary .verdict")).last() == "Warning"
+  expect verdicts(tab).last() == "Warning"
 }
 
 test "the kitchen is no escape from the pile driver" {

@@ -1,6 +1,6 @@
 import test_tabs { css }
 import ../game { Move }
-import ../helpers { open_game, press, signs, text_of }
+import ../helpers { open_game, press, signs, text_of, verdicts }
 import ../noise { Noise }
 import ../owners
 import ../samples { clash, end_days, hum, practices, slam }
@@ -27,14 +27,15 @@ test "a careful owner's dog sleeps through it, and the map can be leafed back to
   expect tab.texts(css(".ending dd"))[0] == "{at_the_end}"
 
   tab.type("Leaf back through the map", "0")
-  first_day = game.replay(:pepper, 4, owners.moves_of(:careful, :pepper, 4)[..4])
+  first_turns = owners.moves_of(:careful, :pepper, 4, until: 1).filter(move => move != :next_day)
+  first_day = game.replay(:pepper, 4, first_turns)
   then = chart.count_marked(first_day, :sleeps)
   expect 0 < then < at_the_end and text_of(tab, ".tally") == "{then} of 144"
   expect text_of(tab, ".ending label strong") == "March 1"
 }
 
 test "the ending goes by how he takes the pile driver" {
-  // The careful owner stops practicing after this many days, each of which is five moves.
+  // The careful owner stops practicing after this many days.
   (days, title, last_words) = each(
     (7, "He wasn't ready", "more small steps toward deep, sudden noises."),
     (13, "It was a hard morning", "might have done it."),
@@ -42,14 +43,14 @@ test "the ending goes by how he takes the pile driver" {
     (16, "He wagged at the pile driver", "another of those games with treats."),
     (18, "He slept through the pile driver", "He'll never know what you did."),
   )
-  moves = owners.moves_of(:careful, :pepper, 4)[..5 * days] + end_days(18 - days)
+  moves = owners.moves_of(:careful, :pepper, 4, until: days) + end_days(18 - days)
   tab = open_game(:pepper, 4, moves)
   expect text_of(tab, ".ending h2") == title and text_of(tab, ".ending > p").ends_with(last_words)
 }
 
 // A careful owner stops after some days, and crams thunder tapes into the last Saturday.
-fn crammed(careful_days: Int, tapes: Int) -> List<Move> {
-  owners.moves_of(:careful, :pepper, 3)[..5 * careful_days]
+fn crammed(careful_days: Day, tapes: Int) -> List<Move> {
+  owners.moves_of(:careful, :pepper, 3, until: careful_days)
     + end_days(17 - careful_days)
     + List.filled(tapes, Move.practice(Noise(5, 3, 0)))
     + [Move.next_day]
@@ -74,7 +75,7 @@ test "a bad ending blames his stress if he'd have coped rested, and too little p
 
 test "sleeping, curious and watchful practices all count as calm" {
   tab = open_game(:pepper, 1, practices([hum, Noise(5, 0, 3), clash]) + end_days(18))
-  expect tab.texts(css(".diary .verdict"))[..3] == ["Slept", "Curious", "Watchful"]
+  expect verdicts(tab)[..3] == ["Slept", "Curious", "Watchful"]
   expect tab.texts(css(".ending dd"))[1..] == ["3", "0", "0"]
 }
 

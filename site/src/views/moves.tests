@@ -1,5 +1,5 @@
 import test_tabs { BrowserTab, css }
-import ../helpers { choose, open_game, open_saved, press, signs, storage_key, text_of }
+import ../helpers { choose, open_game, open_saved, press, signs, storage_key, text_of, verdicts }
 import ../samples { end_days }
 
 with test_tabs
@@ -8,8 +8,6 @@ fn keep_going(tab: BrowserTab, what: Str, how: Str, place: Str) {
   choose(tab, what, how, place)
   press(tab, "Keep going")
 }
-
-fn verdicts(tab: BrowserTab) -> List<Text> { tab.texts(css(".diary .verdict")) }
 
 test "keeping going uses the day's turns, tells of each, and then does nothing" {
   tab = open_game(:biscuit, 1)

@@ -61,7 +61,9 @@ test "a noise that was too much beside him can still upset him far off" {
 }
 
 test "halfway through a game, every ring shows its own noise's mark" {
-  moves = owners.moves_of(:careful, :moss, 7)[..42]
+  // It's two moves into a day.
+  morning = owners.moves_of(:careful, :moss, 7, until: 8)
+  moves = owners.moves_of(:careful, :moss, 7)[..morning.size + 2]
   played = game.replay(:moss, 7, moves)
   expect Mark.all.all(mark => chart.count_marked(played, mark) > 0)
   tab = open_game(:moss, 7, moves)
