@@ -30,6 +30,18 @@ test "the day before the stone saw, each turn reminds me to keep the last one fo
   expect verdicts(tab).last() == "Watchful" and text_of(tab, ".score") == "7 of 40 stars"
 }
 
+test "the reminder goes while his bed is in the kitchen, and comes back when it does" {
+  usual =
+    "He's ready when you are. Work toward the stone saw, at number 2 on the map, a step at a time."
+  tab = open_game(:pepper, 7, end_days(5))
+  press(tab, "Move his bed")
+  expect advice(tab) == usual
+  press(tab, "Move his bed")
+  expect text_of(tab, ".turns") == "2 turns left" and advice(tab) == "{usual} {reminder}"
+  press(tab, "Let him settle")
+  expect advice(tab).contains("Move his bed to the kitchen.")
+}
+
 test "keeping going still uses every turn, in spite of the reminder" {
   tab = open_game(:pepper, 7, end_days(5))
   choose(tab, "Spoon drawer", "Bumped", "A room away")

@@ -87,6 +87,19 @@ test "a move that's refused makes no sound" with test_tabs, Speaker = SilentSpea
   expect tab.is_visible("3 turns left") and Speaker.sound.calls.is_empty()
 }
 
+test "a reload turns the sound off, and sets up the noise that was made last"
+    with test_tabs, Speaker = SilentSpeaker {} {
+  tab = open_game(:biscuit, 7)
+  tab.click("Sound")
+  choose(tab, "Teapot lid", "Slid", "Beside him")
+  press(tab, "Keep going")
+  choose(tab, "Oak drawer", "Slammed", "Far off")
+  expect tab.attribute("Sound", "aria-pressed") == "true"
+  tab.reload()
+  expect tab.attribute("Sound", "aria-pressed") == "false"
+  expect text_of(tab, ".forecast") == "Teapot lid, slid, beside him: Rested, he'd sleep through it."
+}
+
 test "the real speaker plays in a browser, and again after it's been silenced" with test_tabs {
   tab = open_game(:pepper, 2)
   tab.click("Sound")

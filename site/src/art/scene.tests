@@ -148,6 +148,32 @@ test "from the kitchen, a far-off practice is in the garden, clear of every mach
   }
 }
 
+test "from the kitchen, a far-off accident is drawn over the site, clear of the machine" {
+  tab = open_game(:pepper, 7)
+  press(tab, "Move his bed")
+  for _ in 0..5 { press(tab, "End the day") }
+  expect text_of(tab, ".today") == "Saturday, March 13"
+  [bottles, _] = tab.bounding_boxes(css(".burst .halo")) else panic("two still ripples")
+  generator = tab.bounding_box(css(".scene .machine"))
+  expect bottles.x + bottles.width < generator.x and bottles.y + bottles.height < generator.y
+  expect bottles.x > tab.bounding_box(css(".scene")).x and not bottles.overlaps(generator)
+
+  for _ in 0..3 { press(tab, "Let him settle") }
+  expect text_of(tab, ".turns") == "1 turn left"
+  expect text_of(tab, ".advice")
+    == "The stone saw comes next. He'll take it best if he goes to bed relaxed."
+}
+
+test "the scaffolding goes up with a clash, and the notice turns to the jackhammer" {
+  tab = open_game(:pepper, 7)
+  for _ in 0..12 { press(tab, "End the day") }
+  expect text_of(tab, ".today") == "Monday, March 29"
+  expect text_of(tab, ".story")
+    == "The scaffolding goes up. Pepper flattens himself and shakes. That was too much."
+  expect text_of(tab, ".burst text") == "CLASH!"
+  expect text_of(tab, ".countdown") == "Jackhammer in 7 days"
+}
+
 test "the site shows the latest machine to have come" {
   (day, working) = each((5, "generator"), (6, "saw"), (18, "pile_driver"))
   tab = open_game(:pepper, 1, end_days(day))

@@ -91,6 +91,27 @@ test "the ending has the total, and each machine's stars" {
   expect text_of(tab, ".stars li b") == by_machine
 }
 
+test "leafing back changes the map's tally, and leaves the ending's figures as they were" {
+  tab = open_game(:pepper, 7, end_days(18))
+  expect text_of(tab, ".diary h3")
+    == "Week 1 | Week 2 | Week 3 | Week 4 | Week 5 | Week 6 | The day itself"
+  tab.type("Leaf back through the map", "5")
+  expect text_of(tab, ".ending label strong") == "March 13"
+    and text_of(tab, ".tally") == "16 of 144"
+  expect tab.texts(css(".ending dd"))[0] == "11" and text_of(tab, ".stars h3") == "6 of 40 stars"
+}
+
+test "helping another dog asks first, and only a yes erases the finished game" {
+  tab = open_game(:pepper, 7, end_days(18))
+  press(tab, "Help another dog")
+  expect tab.is_visible("Start again at the shelter?")
+  press(tab, "Cancel")
+  expect text_of(tab, ".ending h2") == "He wasn't ready"
+  expect text_of(tab, ".total") == "27 noises" and verdicts(tab).size == 27
+  for button in ["Help another dog", "Erase and start again"] { press(tab, button) }
+  expect tab.is_visible("Take Moss home") and tab.count(css(".ending")) == 0
+}
+
 test "starting again asks first, and then leaves nothing of the last game" {
   tab = open_game(:pepper, 3, [:practice(Noise(0, 1, 2))])
   tab.click("Thunder tape")

@@ -65,6 +65,16 @@ test "keeping going stops at a warning and shows it, and each push past one take
   expect verdicts(tab) == ["Warning", "Too much"] and text_of(tab, ".turns") == "2 turns left"
 }
 
+test "after a warning on the day's last turn, no button is risky, and ending the day is advised" {
+  tab = open_game(:biscuit, 7)
+  for _ in 0..3 { press(tab, "Let him settle") }
+  keep_going(tab, "Oak drawer", "Slammed", "Beside him")
+  expect text_of(tab, ".story").ends_with("That's a warning.") and signs(tab)[1] == "Tucked under"
+  expect tab.count(css(".moves .risky")) == 0
+  expect text_of(tab, ".moves button:first-of-type") == "Make the noise"
+  expect text_of(tab, ".moves .primary") == "End the day"
+}
+
 test "a warning that comes after calm noises is told in full, and the buttons hold still" {
   set_time_limit(120s)
   tab = open_game(:biscuit, 7, end_days(10))
