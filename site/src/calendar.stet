@@ -6,6 +6,9 @@ pub const last_day = 18
 
 pub type Day = Int where 0 <= it <= last_day
 
+// The next day that's played. The last has none after it, and gives itself.
+pub fn day_after(day: Day) -> Day { min(day + 1, last_day) }
+
 // Weeks are counted from 1.
 pub fn week_of(day: Day) -> Int { day / days_a_week + 1 }
 

@@ -1,9 +1,9 @@
 // Ways to play a whole game, each going only by what the page shows.
+import ./advice { advice_for }
 import ./calendar { Day, last_day }
 import ./chart
 import ./game { Game, Move }
 import ./machines { Machine }
-import ./narration { advice }
 import ./noise { Noise, every_noise, steps_apart }
 import ./props
 import ./rescue { Rescue }
@@ -17,7 +17,7 @@ pub type Owner = idle | reckless | timid | careful | advised | pile_driver_only 
 pub fn moves_of(owner: Owner, rescue: Rescue, seed: u32, until: Day = last_day) -> List<Move> {
   var game = Game(rescue, seed), moves = List<Move>(), last_named = Machine.generator
   while game.day < until {
-    last_named = machine_named(advice(game)) else last_named
+    last_named = machine_named(advice_for(game)) else last_named
     move = next_move(owner, game, last_named)
     game.play(move)
     moves.push(move)
@@ -38,7 +38,7 @@ fn next_move(owner: Owner, game: Game, last_named: Machine) -> Move {
     :reckless => :practice(props.nearest_practice(machine.noise))
     :timid => :practice(Noise(0, 0, 3))
     :careful => careful_move(game, machine.noise)
-    :advised if advice(game).contains("Move his bed") => :move_bed
+    :advised if advice_for(game).contains("Move his bed") => :move_bed
     :kitchen_only if game.room != :kitchen => :move_bed
     :advised | :kitchen_only => careful_move(game, last_named.noise)
     :pile_driver_only => careful_move(game, Machine.pile_driver.noise)

@@ -1,4 +1,5 @@
 // What has just happened, and a close look at his ears, his tail and his appetite.
+import ../advice { advice_for }
 import ../art/dog_art { DogArt }
 import ../art/treat_art { TreatArt }
 import ../game { Game }
@@ -42,7 +43,7 @@ pub view Reading(game: Game) {
 
   <div id="reading" class="reading" class.troubled={game.dog.is_warning()} role="status">
     <p class="story">{narration.story(game)}</p>
-    if not game.is_over() { <p class="advice">{narration.advice(game)}</p> }
+    if not game.is_over() { <p class="advice">{advice_for(game)}</p> }
     <ul class="signs">
       <Sign
         title="Ears"
