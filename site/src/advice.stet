@@ -52,9 +52,9 @@ pub fn advice_for(game: Game) -> Text {
   usual
 }
 
-// His bed is only advised on before one of the first five machines, and not while he's warning.
+// His bed is only advised on before one of the first five machines, and never after a bad sign.
 spec fn is_in_question(game: Game, machine: Machine) -> Bool {
-  not game.dog.is_warning()
+  not game.dog.shows_bad_sign()
     and machine != :pile_driver
     and machine.day <= game.day + 1 <= machine.day + 2
 }
@@ -62,7 +62,7 @@ spec fn is_in_question(game: Game, machine: Machine) -> Bool {
 // The advice that the player would have seen after this many of the noises of keeping going, had
 // they been made a press at a time. It's only here for its claim.
 fn advice_passed_over(game: Game, noise: Noise, times: Int) -> Advice {
-  require game.allows(:keep_going(noise)) and not game.dog.is_warning()
+  require game.allows(:keep_going(noise)) and not game.dog.shows_bad_sign()
 
   // If that's to move him to the kitchen, the player had been told to keep a turn for it.
   claim if result is :to_the_kitchen(_) { advice_for(game).ends_with(reminder) }
@@ -76,7 +76,7 @@ fn advice_passed_over(game: Game, noise: Noise, times: Int) -> Advice {
       if mark(game, other) is :copes | :sleeps { mark(later, other) is :copes | :sleeps }
     }
 
-    if later.dog.is_warning() { break }
+    if later.dog.shows_bad_sign() { break }
     later.play(:practice(noise))
   }
 
@@ -87,8 +87,8 @@ fn choose_advice(game: Game) -> Advice {
   // The player is told of the harm after every panic, and never of harm that wasn't done.
   claim (result is :fear_has_spread(_)) == (game.dog.showing?.reaction == :panic)
 
-  // While he's warning, the advice is always to stop.
-  claim if game.dog.is_warning() {
+  // While he shows a bad sign, the advice is always to stop.
+  claim if game.dog.shows_bad_sign() {
     result is :fear_has_spread(_)
       | :too_big_a_step
       | :was_not_ready
@@ -127,8 +127,8 @@ fn choose_advice(game: Game) -> Advice {
         == (may_go_back and marked == :sleeps)
   }
 
-  // In the kitchen, a dog who's off his food is said to be, on any turn when he isn't warning.
-  claim if game.room == :kitchen and game.turns_left > 0 and not game.dog.is_warning() {
+  // In the kitchen, a dog who's off his food is said to be, on any turn with no bad sign.
+  claim if game.room == :kitchen and game.turns_left > 0 and not game.dog.shows_bad_sign() {
     (result == :off_his_food) == (signs_of(game.dog).appetite is :leaves_it | :turns_away)
   }
 
@@ -145,13 +145,13 @@ fn choose_advice(game: Game) -> Advice {
   signs = signs_of(game.dog)
   if signs.reaction == :panic { return :fear_has_spread(game.turns_left > 0) }
   if game.turns_left == 0 { return :day_is_done }
-  if game.dog.is_warning() {
-    if signs.ears is not :back | :flat { return :too_much_stress }
+  if game.dog.shows_bad_sign() {
+    if not signs.ears.is_bad { return :too_much_stress }
     return if game.fresh_entry()?.source == :practice { :too_big_a_step } else { :was_not_ready }
   }
 
   if game.turns_left == 1 and advice_on_bed(game) is some(on_bed) { return on_bed }
-  if is_off_his_food(game) { return :off_his_food }
+  if signs.appetite.is_bad { return :off_his_food }
   if game.turns_left == 1 and machines.arriving_on(day_after(game.day)) is some(machine) {
     return :rest_before(machine)
   }
@@ -169,17 +169,15 @@ fn choose_advice(game: Game) -> Advice {
 // What a last turn would say of his bed, if it came now.
 fn advice_on_bed(game: Game) -> Advice? {
   machine = try machines.working_on(day_after(game.day))
-  if machine == :pile_driver or game.dog.is_warning() { return none }
+  if machine == :pile_driver or game.dog.shows_bad_sign() { return none }
   marked = mark(game, machine.noise)
   match (game.room, marked) {
     (:living_room, :upset | :unknown) => :to_the_kitchen(machine)
-    (:kitchen, :copes | :sleeps) if not is_off_his_food(game) =>
+    (:kitchen, :copes | :sleeps) if not signs_of(game.dog).appetite.is_bad =>
       :back_to_the_living_room(machine, marked == :copes)
     else => none
   }
 }
-
-fn is_off_his_food(game: Game) -> Bool { signs_of(game.dog).appetite is :leaves_it | :turns_away }
 
 // The first machine with a morning to come that the map doesn't mark as one he sleeps through, or
 // else the pile driver, which the map can't vouch for.

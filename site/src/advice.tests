@@ -124,7 +124,7 @@ test "the last turn before a machine that's not known, or upsets him, suggests t
   earlier = advice_for(replay(:pepper, 7, end_days(day) + [:settle, :settle]))
   expect earlier.strip_suffix(reminder)?.contains("his bed") == false
 
-  // He's there already, or he's warning.
+  // He's there already, or he's showing a bad sign.
   others: [[Move]] = [
     [:settle, :settle, :move_bed],
     [:settle, :settle, :practice(slam)],
@@ -146,7 +146,7 @@ test "there's a reminder just where a last turn would advise the kitchen" (
   for _ in 1..game.turns_left { at_last_turn.play(:settle) }
   would_advise = advice_for(at_last_turn).contains("Move his bed to the kitchen")
   expect advice_for(game).contains("Keep a turn")
-    == (would_advise and game.turns_left >= 2 and not game.dog.is_warning())
+    == (would_advise and game.turns_left >= 2 and not game.dog.shows_bad_sign())
 }
 
 test "the last turn in the kitchen before a machine that he can manage suggests moving back" {

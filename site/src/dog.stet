@@ -19,7 +19,7 @@ pub type Dog {
   pub readonly stress: Stress = 0,
   pub readonly showing: Response? = none,
 }
-  claim if @is_warning() { @stress >= Reaction.warning.strain }
+  claim if @shows_bad_sign() { @stress >= Reaction.warning.strain }
 
 pub fn Dog.new(rescue: Rescue) -> Dog {
   claim result.rescue == rescue and result.memories.is_empty()
@@ -108,7 +108,8 @@ pub spec fn Dog.between_noises(self, stress: Stress) -> Dog {
   Dog { ..self, stress, showing: none }
 }
 
-pub fn Dog.is_warning(self) -> Bool {
+// A bad sign is a warning or a panic. He shows it until the next noise, or until he has rested.
+pub fn Dog.shows_bad_sign(self) -> Bool {
   @showing is some(response) and not response.reaction.is_calm()
 }
 
@@ -123,21 +124,21 @@ pub fn Dog.overhear(edit self, noise: Noise) -> Reaction {
 }
 
 // His owner breaks off a practice noise at the first bad sign. So one that would be too much only
-// draws a warning, unless he's warning already and the owner has chosen to push on.
+// draws a warning, unless he's showing a bad sign already and the owner has chosen to push on.
 pub fn Dog.practice(edit self, noise: Noise) -> Reaction {
   spec untempered = (old self).would_react(noise)
-  claim if result == :panic { (old self).is_warning() }
+  claim if result == :panic { (old self).shows_bad_sign() }
   claim result
-    == if untempered == :panic and not (old self).is_warning() { :warning } else { untempered }
+    == if untempered == :panic and not (old self).shows_bad_sign() { :warning } else { untempered }
   claim has_taken_in(old self, self, Memory { noise, reaction: result })
 
-  // An owner who heeds every warning never makes him more afraid of anything.
-  claim if not (old self).is_warning() {
+  // An owner who heeds every bad sign never makes him more afraid of anything.
+  claim if not (old self).shows_bad_sign() {
     every other: Noise { @unease(other) <= (old self).unease(other) }
   }
 
   var reaction = @would_react(noise)
-  if reaction == :panic and not @is_warning() { reaction = :warning }
+  if reaction == :panic and not @shows_bad_sign() { reaction = :warning }
   @take_in(Memory { noise, reaction })
   reaction
 }

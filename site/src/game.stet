@@ -78,7 +78,7 @@ pub type Game {
       i > 0 and is_bad_sign(@diary[i - 1], entry.day)
     }
   }
-  claim if @dog.is_warning() {
+  claim if @dog.shows_bad_sign() {
     @diary.size > 0 and is_bad_sign(@diary[@diary.size - 1], @day)
   }
 
@@ -136,8 +136,8 @@ pub fn Game.play(edit self, move: Move) {
     }
   }
 
-  // A player who heeds every warning never makes him more afraid of anything, with either button.
-  claim if move is :practice(_) | :keep_going(_) and not old @dog.is_warning() {
+  // A player who heeds every bad sign never makes him more afraid of anything, with either button.
+  claim if move is :practice(_) | :keep_going(_) and not old @dog.shows_bad_sign() {
     every other: Noise { @dog.unease(other) <= old @dog.unease(other) }
   }
 
@@ -166,10 +166,10 @@ pub fn Game.play(edit self, move: Move) {
   @last_move = move
 }
 
-// He takes a practice as he'd take any noise, except that it's broken off at his first warning.
+// He takes a practice as he'd take any noise, except that it's broken off at his first bad sign.
 spec fn has_practiced(before: Game, after: Game, noise: Noise) -> Bool {
   untempered = before.dog.would_react(noise)
-  reaction = if untempered == :panic and not before.dog.is_warning() {
+  reaction = if untempered == :panic and not before.dog.shows_bad_sign() {
     :warning
   } else {
     untempered
@@ -192,7 +192,7 @@ spec fn has_kept_going(before: Game, after: Game, noise: Noise) -> Bool {
     and heard.size >= 1
     and after.turns_left == before.turns_left - heard.size
     and after.dog == after_practices(before.dog, noise, heard.size)
-    and (after.turns_left == 0 or after.dog.is_warning())
+    and (after.turns_left == 0 or after.dog.shows_bad_sign())
     and every i, entry in heard {
       (entry.day, entry.room, entry.noise) == (before.day, before.room, noise)
         and entry.source == :practice
@@ -222,7 +222,7 @@ spec fn has_settled(before: Game, after: Game) -> Bool {
     and after.dog == before.dog.between_noises(max(0, before.dog.stress - 20))
 }
 
-// It's no noise and no rest, so he's just as he was, even if he's warning.
+// It's no noise and no rest, so he's just as he was, even if he's showing a bad sign.
 spec fn has_moved_bed(before: Game, after: Game) -> Bool {
   has_spent_a_turn(before, after)
     and after.room != before.room
@@ -276,12 +276,12 @@ fn Game.practice(edit self, noise: Noise) {
 fn Game.keep_going(edit self, noise: Noise) {
   require @turns_left > 0
   claim @dog == after_practices(old @dog, noise, @diary.size - old @diary.size)
-  claim if not old @dog.is_warning() {
+  claim if not old @dog.shows_bad_sign() {
     every other: Noise { @dog.unease(other) <= old @dog.unease(other) }
   }
 
   @practice(noise)
-  while @turns_left > 0 and not @dog.is_warning() {
+  while @turns_left > 0 and not @dog.shows_bad_sign() {
     invariant @diary.size > old @diary.size
     invariant @dog == after_practices(old @dog, noise, @diary.size - old @diary.size)
 

@@ -17,7 +17,7 @@ type Model {
   seed: u32,
   figures: Map<Noise, Int> = Map(),
   stress: Int = 0,
-  is_warning: Bool = false,
+  shows_bad_sign: Bool = false,
   is_in_kitchen: Bool = false,
   kitchen_mornings: List<Int> = [],
   stars: Int = 0,
@@ -66,7 +66,7 @@ fn Model.unease(self, noise: Noise) -> Int {
 
 fn Model.hear(edit self, source: Source, noise: Noise) {
   pressure = max(0, @unease(noise)) + @stress
-  is_broken_off = source == :practice and not @is_warning
+  is_broken_off = source == :practice and not @shows_bad_sign
   (reaction, lesson, strain) = if pressure < 20 {
     (Reaction.asleep, -1, -3)
   } else if pressure < 40 {
@@ -81,7 +81,7 @@ fn Model.hear(edit self, source: Source, noise: Noise) {
 
   @spread(noise, lesson)
   @stress = (@stress + strain).clamp(0, 100)
-  @is_warning = pressure >= 60
+  @shows_bad_sign = pressure >= 60
   if source is :machine(_) and pressure < 60 {
     @stars += if @day == 18 { 10 - 2 * (pressure / 20) } else if @is_in_kitchen { 1 } else { 2 }
   }
@@ -108,11 +108,11 @@ fn Model.play(edit self, move: Move) {
     }
     :keep_going(noise) => for _ in @turns_used..4 {
       @play(:practice(noise))
-      if @is_warning { return }
+      if @shows_bad_sign { return }
     }
     :settle => {
       @stress = max(0, @stress - 20)
-      @is_warning = false
+      @shows_bad_sign = false
       @turns_used += 1
     }
     :move_bed => {
@@ -121,7 +121,7 @@ fn Model.play(edit self, move: Move) {
     }
     :next_day => {
       @stress = max(0, @stress - 20 * (4 - @turns_used)) / 2
-      @is_warning = false
+      @shows_bad_sign = false
       @turns_used = 0
       @day += 1
       if @is_in_kitchen { @kitchen_mornings.push(@day) }
@@ -158,7 +158,7 @@ fn expect_same_game(rescue: Rescue, seed: u32, moves: [Move]) {
     game.play(move)
     model.play(move)
     expect game.diary == model.diary
-    expect game.dog.stress == model.stress and game.dog.is_warning() == model.is_warning
+    expect game.dog.stress == model.stress and game.dog.shows_bad_sign() == model.shows_bad_sign
     expect game.day == model.day and game.turns_left == 4 - model.turns_used
     expect (game.room == :kitchen) == model.is_in_kitchen and stars.total(game) == model.stars
   }

@@ -19,7 +19,11 @@ pub fn story(game: Game) -> Text {
   if not tellings.is_empty() { return tellings.join(" ") }
   if game.last_move == :move_bed {
     moved = "You move {name}'s bed to the {game.room.title}."
-    return if game.dog.is_warning() { "{moved} He's still upset by the last noise." } else { moved }
+    return if game.dog.shows_bad_sign() {
+      "{moved} He's still upset by the last noise."
+    } else {
+      moved
+    }
   }
 
   if game.last_move == :settle { return "{name} has a quiet while with something to chew." }

@@ -67,7 +67,7 @@ pub fn Saved.refusal(self) -> Refusal? {
 }
 
 // A move only counts in the game that the player was looking at. Another tab may have gone on from
-// there, to a warning that this one hasn't shown yet.
+// there, to a bad sign that this one hasn't shown yet.
 pub fn Saved.add_move(edit self, seen: Adoption, move: Move) -> Bool {
   claim result == (old @game() == seen)
   claim if result { @game()?.moves == seen.moves + [move] } else { identical(self, old self) }

@@ -11,7 +11,7 @@ import ./speaker { Speaker }
 import ./voice { voice_of }
 
 const usual_pause = 450ms
-const pause_after_warning = 1400ms
+const pause_after_bad_sign = 1400ms
 const first_plan = Noise(2, 0, 3)
 
 live saved = storage.slot("dog-next-to-construction", Saved(), from_text: Saved.read)
@@ -33,13 +33,15 @@ pub live plan = @arranged else @current?.last_practice() else first_plan
 var watched = @saved.value
 
 // Moves are ignored for a moment after the game changes, whichever tab changed it. Otherwise a
-// double click could push past a warning that the player never had the time to see.
+// double click could push past a bad sign that the player never had the time to see.
 pub live is_paused = @watched != @saved.value
 
 task give_time_to_watch {
   restart on @saved.value
 
-  await sleep(if @current?.dog.is_warning() == true { pause_after_warning } else { usual_pause })
+  await sleep(
+    if @current?.dog.shows_bad_sign() == true { pause_after_bad_sign } else { usual_pause }
+  )
   @watched = @saved.value
 }
 

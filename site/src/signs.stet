@@ -3,9 +3,31 @@
 import ./dog { Dog, Memory, Stress, has_taken_in }
 import ./reaction { Reaction, reaction_to }
 
-pub type Ears = loose | pricked | sideways | back | flat
-pub type Tail = resting | wagging | stiff | tucked | trembling
-pub type Appetite = eager | slow | leaves_it | turns_away
+// His ears are bad after a noise that would have upset him even rested.
+pub table Ears | is_bad: Bool {
+  loose        | false
+  pricked      | false
+  sideways     | false
+  back         | true
+  flat         | true
+}
+
+// His tail is bad, and tucked, just while he shows a bad sign.
+pub table Tail | is_bad: Bool {
+  resting      | false
+  wagging      | false
+  stiff        | false
+  tucked       | true
+  trembling    | true
+}
+
+// His appetite is bad while he's off his food, which can outlast a bad sign.
+pub table Appetite | is_bad: Bool {
+  eager            | false
+  slow             | false
+  leaves_it        | true
+  turns_away       | true
+}
 
 // The reaction is none while he has no noise to react to.
 pub data Signs { ears: Ears, tail: Tail, appetite: Appetite, reaction: Reaction? }
@@ -34,8 +56,8 @@ table appetite_for(stress: Stress) -> Appetite {
 }
 
 pub fn signs_of(dog: Dog) -> Signs {
-  claim dog.is_warning() == (result.tail is :tucked | :trembling)
-  claim if dog.is_warning() { result.appetite is :leaves_it | :turns_away }
+  claim dog.shows_bad_sign() == (result.tail is :tucked | :trembling)
+  claim if dog.shows_bad_sign() { result.appetite is :leaves_it | :turns_away }
   claim result.reaction == dog.showing?.reaction
 
   // His appetite goes by his stress alone, and slips a step at each of these marks.
@@ -47,6 +69,11 @@ pub fn signs_of(dog: Dog) -> Signs {
       and Int(result.tail) == Int(response.reaction)
     none => result.ears == :loose and result.tail == :resting
   }
+
+  // The page picks out the signs that are bad, and the advice and the ending go by them.
+  claim result.ears.is_bad == (dog.showing is some(response) and response.unease >= 60)
+  claim result.tail.is_bad == dog.shows_bad_sign()
+  claim result.appetite.is_bad == (dog.stress >= 25)
 
   appetite = appetite_for(dog.stress)
   response = dog.showing

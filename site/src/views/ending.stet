@@ -4,7 +4,7 @@ import ../chart
 import ../game { Game }
 import ../machines { Machine }
 import ../reaction { Reaction }
-import ../signs { Ears, signs_of }
+import ../signs { signs_of }
 import ../stars { most_stars }
 
 table headline(reaction: Reaction) -> Str {
@@ -16,14 +16,14 @@ table headline(reaction: Reaction) -> Str {
 }
 
 // His ears tell a noise that was too much for him from one that he'd have coped with rested.
-table epilogue(reaction: Reaction, ears: Ears) -> Str {
-  :asleep   | _              => "The cups are walking along the shelf, and he's snoring. He'll never know what you did."
-  :curious  | _              => "He looks at the wall, then at you, in case this is another of those games with treats."
-  :watchful | _              => "He doesn't like it, but he stays in his bed and gets through it. Six weeks ago he couldn't have."
-  :warning  | :back or :flat => "You take him to the park until it stops. A few more deep, sudden noises might have done it."
-  :warning  | _              => "You take him to the park until it stops. He'd have coped, but for the stress he was carrying."
-  :panic    | :back or :flat => "You sit on the floor with him until it stops. He needed more small steps toward deep, sudden noises."
-  :panic    | _              => "You sit on the floor with him until it stops. He'd have coped, but for the stress he was carrying."
+table epilogue(reaction: Reaction, has_bad_ears: Bool) -> Str {
+  :asleep   | _     => "The cups are walking along the shelf, and he's snoring. He'll never know what you did."
+  :curious  | _     => "He looks at the wall, then at you, in case this is another of those games with treats."
+  :watchful | _     => "He doesn't like it, but he stays in his bed and gets through it. Six weeks ago he couldn't have."
+  :warning  | true  => "You take him to the park until it stops. A few more deep, sudden noises might have done it."
+  :warning  | false => "You take him to the park until it stops. He'd have coped, but for the stress he was carrying."
+  :panic    | true  => "You sit on the floor with him until it stops. He needed more small steps toward deep, sudden noises."
+  :panic    | false => "You sit on the floor with him until it stops. He'd have coped, but for the stress he was carrying."
 }
 
 // The map shows the end of the day that's being looked back at.
@@ -33,7 +33,7 @@ pub view Ending(game: Game, edit looked_at: Day, on.leave) {
 
   <section class="ending" aria-label="How it ended">
     <h2 tabindex="-1" autofocus>{headline(reaction)}</h2>
-    <p>{epilogue(reaction, signs_of(game.dog).ears)}</p>
+    <p>{epilogue(reaction, signs_of(game.dog).ears.is_bad)}</p>
     <div class="stars">
       <h3>"{stars.total(game)} of {most_stars} stars"</h3>
       <ul>

@@ -13,8 +13,10 @@ table forecast(mark: Mark) -> Str {
 }
 
 pub view Moves(game: Game) {
-  is_warning = game.dog.is_warning()
   has_turns = game.turns_left > 0
+
+  // A noise now could be too much for him. With no turns left, none can be made.
+  is_risky = has_turns and game.dog.shows_bad_sign()
 
   <div class="moves">
     <p class="forecast">
@@ -27,10 +29,10 @@ pub view Moves(game: Game) {
     <MoveButton
       game={game}
       move={:practice(session.plan)}
-      is_advised={has_turns and not is_warning}
-      is_risky={has_turns and is_warning}
+      is_advised={has_turns and not is_risky}
+      is_risky={is_risky}
     >
-      if has_turns and is_warning {
+      if is_risky {
         <Icon name={icons.triangle_alert}/>
         "Push on anyway"
       } else {
@@ -38,16 +40,11 @@ pub view Moves(game: Game) {
         "Make the noise"
       }
     </MoveButton>
-    <MoveButton
-      game={game}
-      move={:keep_going(session.plan)}
-      is_advised={false}
-      is_risky={has_turns and is_warning}
-    >
-      <Icon name={if has_turns and is_warning { icons.triangle_alert } else { icons.repeat }}/>
+    <MoveButton game={game} move={:keep_going(session.plan)} is_advised={false} is_risky={is_risky}>
+      <Icon name={if is_risky { icons.triangle_alert } else { icons.repeat }}/>
       "Keep going"
     </MoveButton>
-    <MoveButton game={game} move={:settle} is_advised={has_turns and is_warning}>
+    <MoveButton game={game} move={:settle} is_advised={is_risky}>
       <Icon name={icons.bone}/>
       "Let him settle"
     </MoveButton>

@@ -1,7 +1,7 @@
 /* Room is kept for the longest words, so that the buttons below don't move under a finger. */
 .reading { display: grid; grid-template-rows: auto 1fr auto; min-height: 10.8rem; gap: 0.1rem; padding: 0.6rem 1rem 0.7rem; border-bottom: 1px solid var(--rule); transition: background 0.3s; }
 .reading:not(:has(.advice)) { min-height: 0; }
-.troubled { background: #fdebd9; }
+.bad-sign { background: #fdebd9; }
 .story { font: 600 1.08rem/1.3 var(--font-heading); }
 .advice { color: var(--soft-ink); font-size: 0.92rem; line-height: 1.3; }
 

@@ -30,9 +30,9 @@ table appetite_words(appetite: Appetite) -> Str {
 }
 
 pub view Reading(game: Game) {
-  // The buttons can be pressed while he's scrolled out of sight, where a warning would warn nobody.
+  // The buttons can be pressed while he's scrolled out of sight, where a sign would warn nobody.
   task show_each_bad_sign {
-    run while game.dog.is_warning() and not game.is_over()
+    run while game.dog.shows_bad_sign() and not game.is_over()
     restart on game.diary.size
 
     await next_draw()
@@ -41,7 +41,7 @@ pub view Reading(game: Game) {
 
   signs = signs_of(game.dog)
 
-  <div id="reading" class="reading" class.troubled={game.dog.is_warning()} role="status">
+  <div id="reading" class="reading" class.bad-sign={game.dog.shows_bad_sign()} role="status">
     <p class="story">{narration.story(game)}</p>
     if not game.is_over() { <p class="advice">{advice_for(game)}</p> }
     <ul class="signs">
@@ -49,7 +49,7 @@ pub view Reading(game: Game) {
         title="Ears"
         meaning="the noise"
         words={ears_words(signs.ears)}
-        is_bad={signs.ears is :back | :flat}
+        is_bad={signs.ears.is_bad}
       >
         <svg
           class="head pose-{signs.reaction?.name else "waiting"}"
@@ -63,13 +63,11 @@ pub view Reading(game: Game) {
         title="Tail"
         meaning="how he's coping"
         words={tail_words(signs.tail)}
-        is_bad={signs.tail is :tucked | :trembling}
+        is_bad={signs.tail.is_bad}
       >
         <svg
           class="rump"
-          viewBox={
-            if signs.tail is :tucked | :trembling { "8 -112 136 136" } else { "36 -152 160 160" }
-          }
+          viewBox={if signs.tail.is_bad { "8 -112 136 136" } else { "36 -152 160 160" }}
           aria-hidden="true"
         >
           <DogArt rescue={game.dog.rescue} signs={signs}/>
@@ -79,7 +77,7 @@ pub view Reading(game: Game) {
         title="Appetite"
         meaning="his stress"
         words={appetite_words(signs.appetite)}
-        is_bad={signs.appetite is :leaves_it | :turns_away}
+        is_bad={signs.appetite.is_bad}
       >
         <svg viewBox="-40 -40 80 80" aria-hidden="true"><TreatArt appetite={signs.appetite}/></svg>
       </Sign>

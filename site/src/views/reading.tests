@@ -26,17 +26,17 @@ test "each sign has its own words, and the bad ones are picked out" {
     == "Pinned flat! | Tucked, trembling! | Won't look at it!"
 }
 
-test "the panel and the noise's buttons stand out just while he's warning" {
-  (moves, is_warning) = each(
+test "the panel and the noise's buttons stand out just while he shows a bad sign" {
+  (moves, shows_bad_sign) = each(
     (practices([clash, clash]), false),
     (practices([clash, thud]), true),
     (practices([slam, slam]), true),
     (practices([slam]) + [:settle], false),
   )
   tab = open_game(:biscuit, 1, moves)
-  expect tab.is_visible(css(".reading.troubled")) == is_warning
+  expect tab.is_visible(css(".reading.bad-sign")) == shows_bad_sign
   expect text_of(tab, ".moves .risky")
-    == if is_warning { "Push on anyway | Keep going" } else { "" }
+    == if shows_bad_sign { "Push on anyway | Keep going" } else { "" }
   expect tab.count(css(".turns .spent")) == 2
 }
 
@@ -78,7 +78,7 @@ test "every bad sign is shown in the window, whatever its size and however far i
     for distance in [-5000.0, scrolled] { tab.scroll_by(css(".home"), 0.0, distance) }
     tab.press("enter")
     wait(2s)
-    reading = tab.bounding_box(css(".reading.troubled"))
+    reading = tab.bounding_box(css(".reading.bad-sign"))
     expect reading.y > -1.0 and reading.y + reading.height < F64(height) + 1.0
     expect not reading.overlaps(tab.bounding_box(css(".act")))
   }
