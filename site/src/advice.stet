@@ -1,5 +1,6 @@
 // What a trainer would advise. It goes only by what the player can see, so it gives away nothing
 // that the dog doesn't.
+import ./bed_advice { BedAdvice, caution, reminder }
 import ./calendar { day_after }
 import ./chart { mark }
 import ./game { Entry, Game }
@@ -9,13 +10,13 @@ import ./reaction { reaction_to }
 import ./signs { signs_of }
 
 type Advice =
-  | fear_has_spread(has_turns: Bool)
+  | settle_after_panic
+  | sleep_after_panic
   | day_is_done
   | too_big_a_step
   | was_not_ready
   | too_much_stress
-  | to_the_kitchen(Machine)
-  | back_to_the_living_room(machine: Machine, only_copes: Bool)
+  | on_his_bed(BedAdvice)
   | off_his_food
   | rest_before(Machine)
   | begin_gently
@@ -24,9 +25,6 @@ type Advice =
   | did_him_good
   | at_his_edge
   | work_toward(Machine)
-
-const reminder = "Keep a turn for moving his bed to the kitchen."
-const caution = "Stress or an accident could still tip him over."
 
 pub fn advice_for(game: Game) -> Text {
   // The reminder follows the usual advice wherever a last turn would advise the kitchen.
@@ -38,18 +36,15 @@ pub fn advice_for(game: Game) -> Text {
 
   // He's only sent back while he eats. Unless the player is told that it could go wrong, he'd take
   // the machine calmly even with all the stress that he's carrying now.
-  claim if choose_advice(game) is :back_to_the_living_room(machine, _) {
+  claim if choose_advice(game)
+      is :on_his_bed(:back_to_cope_with(machine) | :back_to_sleep_through(machine)) {
     signs_of(game.dog).appetite is :eager | :slow
       and (result.ends_with(caution)
         or game.dog.would_react(machine.heard_from(:living_room)).is_calm())
   }
 
   usual = wording(choose_advice(game))
-  if game.turns_left >= 2 and advice_on_bed(game) is some(:to_the_kitchen(_)) {
-    return "{usual} {reminder}"
-  }
-
-  usual
+  if bed_advice.needs_reminder(game) { "{usual} {reminder}" } else { usual }
 }
 
 // His bed is only advised on before one of the first five machines, and never after a bad sign.
@@ -65,7 +60,7 @@ fn advice_passed_over(game: Game, noise: Noise, times: Int) -> Advice {
   require game.allows(:keep_going(noise)) and not game.dog.shows_bad_sign()
 
   // If that's to move him to the kitchen, the player had been told to keep a turn for it.
-  claim if result is :to_the_kitchen(_) { advice_for(game).ends_with(reminder) }
+  claim if result is :on_his_bed(:to_the_kitchen(_)) { advice_for(game).ends_with(reminder) }
 
   var later = game
   later.play(:practice(noise))
@@ -85,15 +80,13 @@ fn advice_passed_over(game: Game, noise: Noise, times: Int) -> Advice {
 
 fn choose_advice(game: Game) -> Advice {
   // The player is told of the harm after every panic, and never of harm that wasn't done.
-  claim (result is :fear_has_spread(_)) == (game.dog.showing?.reaction == :panic)
+  claim (result is :settle_after_panic | :sleep_after_panic)
+    == (game.dog.showing?.reaction == :panic)
 
   // While he shows a bad sign, the advice is always to stop.
   claim if game.dog.shows_bad_sign() {
-    result is :fear_has_spread(_)
-      | :too_big_a_step
-      | :was_not_ready
-      | :too_much_stress
-      | :day_is_done
+    result is :settle_after_panic | :sleep_after_panic | :too_big_a_step | :was_not_ready
+      | :too_much_stress | :day_is_done
   }
 
   // A warning is blamed on the noise only if that would have upset him rested.
@@ -113,17 +106,17 @@ fn choose_advice(game: Game) -> Advice {
   claim if result == :too_big_a_step { game.diary.last()?.source == :practice }
 
   // The player is never told to use a turn that isn't there, or to stop while there are some.
-  claim (result is :day_is_done | :fear_has_spread(false)) == (game.turns_left == 0)
+  claim (result is :day_is_done | :sleep_after_panic) == (game.turns_left == 0)
 
   // The bed is advised on just these last turns, whatever else there might be to say.
   claim every machine: Machine {
     is_due = game.turns_left == 1 and is_in_question(game, machine)
     marked = mark(game, machine.noise)
     may_go_back = is_due and game.room == :kitchen and signs_of(game.dog).appetite is :eager | :slow
-    (result == :to_the_kitchen(machine))
+    (result == :on_his_bed(:to_the_kitchen(machine)))
         == (is_due and game.room == :living_room and marked is :upset | :unknown)
-      and (result == :back_to_the_living_room(machine, true)) == (may_go_back and marked == :copes)
-      and (result == :back_to_the_living_room(machine, false))
+      and (result == :on_his_bed(:back_to_cope_with(machine))) == (may_go_back and marked == :copes)
+      and (result == :on_his_bed(:back_to_sleep_through(machine)))
         == (may_go_back and marked == :sleeps)
   }
 
@@ -133,7 +126,7 @@ fn choose_advice(game: Game) -> Advice {
   }
 
   // He's never sent back to a machine that would upset him even rested.
-  claim if result is :back_to_the_living_room(machine, _) {
+  claim if result is :on_his_bed(:back_to_cope_with(machine) | :back_to_sleep_through(machine)) {
     game.dog.rested().would_react(machine.heard_from(:living_room)).is_calm()
   }
 
@@ -143,14 +136,18 @@ fn choose_advice(game: Game) -> Advice {
   }
 
   signs = signs_of(game.dog)
-  if signs.reaction == :panic { return :fear_has_spread(game.turns_left > 0) }
-  if game.turns_left == 0 { return :day_is_done }
+  has_panicked = signs.reaction == :panic
+  if game.turns_left == 0 {
+    return if has_panicked { :sleep_after_panic } else { :day_is_done }
+  }
+
+  if has_panicked { return :settle_after_panic }
   if game.dog.shows_bad_sign() {
     if not signs.ears.is_bad { return :too_much_stress }
     return if game.fresh_entry()?.source == :practice { :too_big_a_step } else { :was_not_ready }
   }
 
-  if game.turns_left == 1 and advice_on_bed(game) is some(on_bed) { return on_bed }
+  if bed_advice.due_now(game) is some(due) { return :on_his_bed(due) }
   if signs.appetite.is_bad { return :off_his_food }
   if game.turns_left == 1 and machines.arriving_on(day_after(game.day)) is some(machine) {
     return :rest_before(machine)
@@ -163,19 +160,6 @@ fn choose_advice(game: Game) -> Advice {
     some(Entry { reaction: :curious, .. }) => :did_him_good
     some(Entry { reaction: :watchful, .. }) => :at_his_edge
     else => :work_toward(next_goal(game))
-  }
-}
-
-// What a last turn would say of his bed, if it came now.
-fn advice_on_bed(game: Game) -> Advice? {
-  machine = try machines.working_on(day_after(game.day))
-  if machine == :pile_driver or game.dog.shows_bad_sign() { return none }
-  marked = mark(game, machine.noise)
-  match (game.room, marked) {
-    (:living_room, :upset | :unknown) => :to_the_kitchen(machine)
-    (:kitchen, :copes | :sleeps) if not signs_of(game.dog).appetite.is_bad =>
-      :back_to_the_living_room(machine, marked == :copes)
-    else => none
   }
 }
 
@@ -194,9 +178,9 @@ fn next_goal(game: Game) -> Machine {
 
 fn wording(chosen: Advice) -> Text {
   match chosen {
-    :fear_has_spread(true) =>
+    :settle_after_panic =>
       "Noises like that one will frighten him more now. Let him settle before anything else."
-    :fear_has_spread(false) =>
+    :sleep_after_panic =>
       "Noises like that one will frighten him more now. That's all for today, so let him sleep."
     :day_is_done => "That's all for today. A night's sleep will take half of his stress away."
     :too_big_a_step =>
@@ -205,11 +189,7 @@ fn wording(chosen: Advice) -> Text {
       "His ears say that he wasn't ready for that noise, even rested. Let him settle."
     :too_much_stress =>
       "His ears say that he'd manage it rested, but his stress tipped him over. Let him settle."
-    :to_the_kitchen(machine) => "He may not be ready for the {machine.title.lower_ascii()} next morning. Move his bed to the kitchen. That takes a turn that he'd have spent settling."
-    :back_to_the_living_room(machine, only_copes) => {
-      said = "The map says that he can manage the {machine.title.lower_ascii()}. Move his bed back, for more stars."
-      if only_copes { "{said} {caution}" } else { said }
-    }
+    :on_his_bed(due) => due.wording()
     :off_his_food =>
       "He's off his food, so he's carrying stress, and any noise will seem worse than it is."
     :rest_before(machine) =>

@@ -1,7 +1,5 @@
-import ./calendar { Day }
 import ./game { Move, replay }
 import ./noise { Noise, every_noise }
-import ./props
 import ./rescue { Rescue }
 import ./owners
 import ./samples { clash, end_days, hum, practices, slam, tinkle }
@@ -107,80 +105,10 @@ test "each calm reaction has its own advice" {
 
 test "only the last turn before a machine arrives brings a reminder of it" {
   // The washing machine has shown that he can cope with it, so his bed can stay.
-  reminder = "The generator comes next. He'll take it best if he goes to bed relaxed."
-  expect advice_for(replay(:pepper, 7, end_days(2) + [:settle, :settle, :settle])) == reminder
-  expect advice_for(replay(:pepper, 7, end_days(2) + [:settle, :settle])) != reminder
-  expect advice_for(replay(:pepper, 7, end_days(1) + [:settle, :settle, :settle])) != reminder
-}
-
-test "the last turn before a machine that's not known, or upsets him, suggests the kitchen" {
-  (day, marked) = each((5, chart.Mark.unknown), (6, chart.Mark.upset))
-  game = replay(:pepper, 7, end_days(day) + [:settle, :settle, :settle])
-  expect mark(game, Machine.saw.noise) == marked
-  expect advice_for(game)
-    == "He may not be ready for the stone saw next morning. Move his bed to the kitchen. That takes a turn that he'd have spent settling."
-
-  // Before the last turn, there's only the reminder.
-  earlier = advice_for(replay(:pepper, 7, end_days(day) + [:settle, :settle]))
-  expect earlier.strip_suffix(reminder)?.contains("his bed") == false
-
-  // He's there already, or he's showing a bad sign.
-  others: [[Move]] = [
-    [:settle, :settle, :move_bed],
-    [:settle, :settle, :practice(slam)],
-    [:move_bed],
-    [:practice(slam)],
-  ]
-  for moves in others {
-    expect not advice_for(replay(:pepper, 7, end_days(day) + moves)).contains("his bed")
-  }
-}
-
-test "there's a reminder just where a last turn would advise the kitchen" (
-  rescue: Rescue,
-  day: Day,
-  moves: List<Move>,
-) {
-  game = replay(rescue, 7, end_days(day) + moves)
-  var at_last_turn = copy game
-  for _ in 1..game.turns_left { at_last_turn.play(:settle) }
-  would_advise = advice_for(at_last_turn).contains("Move his bed to the kitchen")
-  expect advice_for(game).contains("Keep a turn")
-    == (would_advise and game.turns_left >= 2 and not game.dog.shows_bad_sign())
-}
-
-test "the last turn in the kitchen before a machine that he can manage suggests moving back" {
-  (day, marked, ending) = each((2, chart.Mark.copes, " {caution}"), (4, chart.Mark.sleeps, ""))
-  game = replay(:pepper, 7, end_days(day) + [:settle, :settle, :move_bed])
-  expect mark(game, Machine.generator.noise) == marked
-  expect advice_for(game)
-    == "The map says that he can manage the generator. Move his bed back, for more stars.{ending}"
-}
-
-test "on any last turn, the advice on his bed heeds his appetite, and says what could go wrong" (
-  rescue: Rescue,
-  day: Day,
-  is_in_kitchen: Bool,
-  noise: Noise,
-) {
-  start: List<Move> = if is_in_kitchen { [:move_bed] } else { [] }
-  practice = Move.practice(props.nearest_practice(noise))
-  for last in [practice, Move.settle] {
-    game = replay(rescue, 7, start + end_days(day) + [practice, practice, last])
-    said = advice_for(game)
-    is_sent_back = said.contains("Move his bed back")
-    marked = machines.working_on(min(day + 1, 18)).map(machine => mark(game, machine.noise))
-    if signs_of(game.dog).appetite is :leaves_it | :turns_away { expect not is_sent_back }
-    expect said.contains("could still tip him over") == (is_sent_back and marked == :copes)
-    expect said.contains("he'd have spent settling") == said.contains("Move his bed to the kitchen")
-  }
-}
-
-test "the kitchen comes before his appetite, and isn't suggested for the pile driver" {
-  stressed = replay(:pepper, 7, end_days(5) + [:practice(slam), :practice(slam), :settle])
-  expect signs_of(stressed.dog).appetite == :turns_away and advice_for(stressed).contains("kitchen")
-  expect advice_for(replay(:pepper, 7, end_days(17) + [:settle, :settle, :settle]))
-    == "The pile driver comes next. He'll take it best if he goes to bed relaxed."
+  to_bed_relaxed = "The generator comes next. He'll take it best if he goes to bed relaxed."
+  expect advice_for(replay(:pepper, 7, end_days(2) + [:settle, :settle, :settle])) == to_bed_relaxed
+  expect advice_for(replay(:pepper, 7, end_days(2) + [:settle, :settle])) != to_bed_relaxed
+  expect advice_for(replay(:pepper, 7, end_days(1) + [:settle, :settle, :settle])) != to_bed_relaxed
 }
 
 test "the advice points toward a machine until its last morning" {
