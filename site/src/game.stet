@@ -11,6 +11,8 @@ import ./rescue { Rescue }
 import ./room { Room }
 import ./signs { signs_of }
 
+part game_claims
+
 pub const turns_a_day = 4
 
 pub type Turns = Int where 0 <= it <= turns_a_day
@@ -82,10 +84,6 @@ pub type Game {
     @diary.size > 0 and is_bad_sign(@diary[@diary.size - 1], @day)
   }
 
-spec fn is_bad_sign(entry: Entry, day: Day) -> Bool {
-  entry.day == day and entry.reaction is :warning | :panic
-}
-
 pub fn Game.new(rescue: Rescue, seed: u32) -> Game {
   claim result.seed == seed and result.dog == Dog(rescue) and result.diary.is_empty()
   claim result.day == 0 and result.turns_left == 4 and result.room == :living_room
@@ -111,47 +109,11 @@ pub fn Game.allows(self, move: Move) -> Bool {
 
 // A move that isn't allowed changes nothing.
 pub fn Game.play(edit self, move: Move) {
-  claim if not (old self).allows(move) { identical(self, old self) }
-  claim @seed == old @seed and @dog.rescue == old @dog.rescue
-  claim if (old self).allows(move) {
-    match move {
-      :practice(noise) => has_practiced(old self, self, noise)
-      :keep_going(noise) => has_kept_going(old self, self, noise)
-      :settle => has_settled(old self, self)
-      :move_bed => has_moved_bed(old self, self)
-      :next_day => has_begun_next_day(old self, self)
-    }
-  }
-
-  // His bed stays put unless it's moved.
-  claim if move != :move_bed { @room == old @room }
-
-  // Practice is only too much if the player went ahead while his signs said to stop.
-  claim every i in old @diary.size..@diary.size {
-    if @diary[i].source == :practice and @diary[i].reaction == :panic {
-      signs = signs_of(old @dog)
-      i == old @diary.size
-        and signs.tail is :tucked | :trembling
-        and signs.appetite is :leaves_it | :turns_away
-    }
-  }
-
-  // A player who heeds every bad sign never makes him more afraid of anything, with either button.
-  claim if move is :practice(_) | :keep_going(_) and not old @dog.shows_bad_sign() {
-    every other: Noise { @dog.unease(other) <= old @dog.unease(other) }
-  }
-
-  // Each practice is one more line in the diary.
-  claim if move is :practice(noise) and (old self).allows(move) {
-    @diary.size == old @diary.size + 1 and @diary.last()?.noise == noise
-  }
-
-  // What the page tells, draws and sounds is just what the move wrote in the diary.
-  claim if (old self).allows(move) { @diary == old @diary + @just_heard() and @last_move == move }
-
-  // Nothing that's been written in the diary is ever changed.
-  claim @diary.size >= old @diary.size and @diary[..old @diary.size] == old @diary
-  claim @woke_in.size >= old @woke_in.size and @woke_in[..old @woke_in.size] == old @woke_in
+  spec is_allowed = (old self).allows(move)
+  claim if is_allowed { has_made(old self, self, move) } else { identical(self, old self) }
+  claim keeps_the_past(old self, self)
+  claim panics_only_if_pushed(old self, self)
+  claim adds_no_fear_if_heeded(old self, self, move)
 
   if not @allows(move) { return }
   @earlier_lines = @diary.size
@@ -164,103 +126,6 @@ pub fn Game.play(edit self, move: Move) {
   }
 
   @last_move = move
-}
-
-// He takes a practice as he'd take any noise, except that it's broken off at his first bad sign.
-spec fn has_practiced(before: Game, after: Game, noise: Noise) -> Bool {
-  untempered = before.dog.would_react(noise)
-  reaction = if untempered == :panic and not before.dog.shows_bad_sign() {
-    :warning
-  } else {
-    untempered
-  }
-
-  has_spent_a_turn(before, after)
-    and after.dog == after_practice(before.dog, noise)
-    and has_taken_in(before.dog, after.dog, Memory { noise, reaction })
-    and after.diary
-      == before.diary
-        + [Entry { day: before.day, room: before.room, source: :practice, noise, reaction }]
-}
-
-// Each noise takes one turn and has its own line. They go on until the day's turns are gone or he
-// shows a bad sign, and no further. The lines have the reactions that he remembers, by Game's own
-// claim, so they too are the ones that single practices would have written.
-spec fn has_kept_going(before: Game, after: Game, noise: Noise) -> Bool {
-  heard = after.diary[before.diary.size..]
-  after.day == before.day
-    and heard.size >= 1
-    and after.turns_left == before.turns_left - heard.size
-    and after.dog == after_practices(before.dog, noise, heard.size)
-    and (after.turns_left == 0 or after.dog.shows_bad_sign())
-    and every i, entry in heard {
-      (entry.day, entry.room, entry.noise) == (before.day, before.room, noise)
-        and entry.source == :practice
-        and (entry.reaction.is_calm() or i == heard.size - 1)
-    }
-}
-
-// How he is after hearing a practice noise this many times, one at a time.
-spec fn after_practices(dog: Dog, noise: Noise, times: Int) -> Dog {
-  if times <= 0 {
-    dog
-  } else {
-    after_practice(after_practices(dog, noise, times - 1), noise)
-  }
-}
-
-// Only claims use this. A spec function can't edit a dog by itself.
-fn after_practice(dog: Dog, noise: Noise) -> Dog {
-  var practiced = dog
-  _ = practiced.practice(noise)
-  practiced
-}
-
-spec fn has_settled(before: Game, after: Game) -> Bool {
-  has_spent_a_turn(before, after)
-    and after.diary == before.diary
-    and after.dog == before.dog.between_noises(max(0, before.dog.stress - 20))
-}
-
-// It's no noise and no rest, so he's just as he was, even if he's showing a bad sign.
-spec fn has_moved_bed(before: Game, after: Game) -> Bool {
-  has_spent_a_turn(before, after)
-    and after.room != before.room
-    and after.diary == before.diary
-    and after.dog == before.dog
-}
-
-spec fn has_spent_a_turn(before: Game, after: Game) -> Bool {
-  after.day == before.day and after.turns_left == before.turns_left - 1
-}
-
-// He settles for the turns that are left, sleeps off half of the rest, and then hears whatever the
-// morning brings, at its full strength. He meets the machine as the accident has left him.
-spec fn has_begun_next_day(before: Game, after: Game) -> Bool {
-  woken = before.dog.between_noises(max(0, before.dog.stress - 20 * before.turns_left) / 2)
-  heard = after.diary[before.diary.size..]
-  after.day == before.day + 1
-    and after.woke_in == before.woke_in + [before.room]
-    and after.turns_left == 4
-    and match (accident_on(before.seed, after.day), working_on(after.day)) {
-      (none, none) => heard.size == 0 and after.dog == woken
-      (some(accident), none) =>
-        heard.size == 1 and has_overheard(woken, after.dog, heard[0], :accident(accident))
-      (none, some(machine)) =>
-        heard.size == 1 and has_overheard(woken, after.dog, heard[0], :machine(machine))
-      (some(accident), some(machine)) => heard.size == 2 and any between: Dog {
-        has_overheard(woken, between, heard[0], :accident(accident))
-          and has_overheard(between, after.dog, heard[1], :machine(machine))
-      }
-    }
-    and every entry in heard { entry.day == after.day }
-}
-
-// Game's own claims say that the entry's noise is that source's, from the room that he woke in.
-spec fn has_overheard(before: Dog, after: Dog, entry: Entry, source: Source) -> Bool {
-  entry.source == source
-    and entry.reaction == before.would_react(entry.noise)
-    and has_taken_in(before, after, Memory { noise: entry.noise, reaction: entry.reaction })
 }
 
 fn Game.practice(edit self, noise: Noise) {
