@@ -117,7 +117,6 @@ fn Dog.take_in(edit self, memory: Memory) {
 // A quiet while with something to chew.
 pub fn Dog.settle(edit self) {
   claim @rescue == old @rescue and @memories == old @memories and @showing is none
-  claim @stress < old @stress or @stress == 0
   claim @stress == max(0, old @stress - 20)
 
   @stress = max(0, @stress - relief_from_settling)

@@ -176,6 +176,8 @@ fn Game.start_next_day(edit self) {
   while @turns_left > 0 { @settle() }
   @dog.sleep()
   @day += 1
+
+  // Nothing is written under the new day yet. The claim's proof is slow to find without this.
   prove @diary.filter(entry => entry.day == @day) == []
   @turns_left = turns_a_day
   @woke_in.push(@room)

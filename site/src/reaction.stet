@@ -35,10 +35,7 @@ pub table reaction_to(pressure: Int) -> Reaction {
   else    => :panic
 }
 
+// So more pressure never makes him calmer.
 pub proof fn every_twenty_points_is_one_reaction_worse(pressure: Int) {
   claim Int(reaction_to(pressure)) == min(max(0, pressure) / 20, 4)
-}
-
-pub proof fn more_pressure_is_never_calmer(less: Int, more: Int) {
-  claim if less <= more { Int(reaction_to(less)) <= Int(reaction_to(more)) }
 }

@@ -56,6 +56,7 @@ pub fn total(game: Game) -> Int {
   claim result == Machine.all.sum(machine => from_machine(game, machine))
   claim 0 <= result <= 40
 
+  // The limit of 40 comes from each machine's own, which the prover only adds up if they're listed.
   spec shares = Machine.all.map(machine => from_machine(game, machine))
   prove shares[0] + shares[1] + shares[2] + shares[3] + shares[4] + shares[5] <= 40
   game.diary.sum(earned_by)
