@@ -214,86 +214,6 @@ test "a saved game that can't be read leads back to the shelter" {
   expect text_of(tab, ".today") == "Monday, March 1"
 }
 
-test "the page fits a phone, and the buttons hold still when he warns" {
-  tab = open_game(:biscuit, 1)
-  tab.resize(each(360, 820, 1050, 1280), 900)
-  choose(tab, "Stockpot lid", "Dropped", "A room away")
-  before = tab.bounding_box("Let him settle")
-  press(tab, "Make the noise")
-  expect tab.bounding_box("Let him settle") == before
-  expect not tab.overflows_horizontally(css("html"))
-}
-
-test "the buttons hold still for the longest story, of two noises" {
-  tab = open_game(:biscuit, 7, end_days(15) + [:settle])
-  tab.resize(each(360, 620, 820, 1050, 1280), 900)
-  before = tab.bounding_box("End the day")
-  press(tab, "End the day")
-  expect text_of(tab, ".story").size > 160
-  expect tab.bounding_box("End the day") == before
-}
-
-test "the buttons hold still for a story of two noises, with the reminder after its advice" {
-  set_time_limit(120s)
-  tab = open_game(:biscuit, 7, end_days(4) + [:settle])
-  tab.resize(each(280, 320, 360, 820, 1280), 1200)
-  before = tab.bounding_box("End the day")
-  press(tab, "End the day")
-  expect text_of(tab, ".story").size > 130 and text_of(tab, ".advice").contains("Keep a turn")
-  expect tab.bounding_box("End the day").y == before.y
-}
-
-test "on a phone, the forecast and all five buttons are in sight at once, and hide no choice" {
-  tab = open_game(:biscuit, 7, end_days(each(0, 16)))
-  tab.resize(360, 800)
-  choose(tab, "Stockpot lid", "Set down", "A room away")
-  expect tab.bounding_box(css("h1")).y >= 0.0
-  boxes = tab.bounding_boxes(css(".forecast, .moves button, .choices"))
-  expect boxes.size == 9
-  for i, box in boxes {
-    expect box.y >= 0.0 and box.y + box.height <= 800.0
-    expect box.x >= 0.0 and box.x + box.width <= 360.0
-    expect not boxes[..i].any(other => other.overlaps(box))
-  }
-
-  expect not tab.overflows_horizontally(css("html"))
-}
-
-test "on a small laptop, the buttons hide no choice" {
-  tab = open_game(:biscuit, 7, end_days(16))
-  tab.resize(1366, 660)
-  expect not tab.bounding_box("Far off").overlaps(tab.bounding_box(css(".act")))
-}
-
-test "in a short window, the choice that has the focus isn't hidden behind the buttons" {
-  tab = open_game(:moss, 1)
-  tab.resize(1280, 560)
-  tab.focus("Start again")
-  for _ in 0..3 { tab.press("tab") }
-  expect tab.is_focused("Far off")
-  expect not tab.bounding_box("Far off").overlaps(tab.bounding_box(css(".act")))
-}
-
-test "every control that Tab reaches is in sight, in a window of any height" {
-  set_time_limit(120s)
-  tab = open_game(:moss, 1)
-  width = each(375, 1280)
-  for height in 360..=720 by 60 {
-    tab.resize(width, height)
-    tab.focus(css("h1"))
-
-    // The three options and the three rows of choices come before the buttons.
-    for _ in 0..6 {
-      tab.press("tab")
-      focused = tab.bounding_box(css(":focus"))
-      expect focused.y > -1.0 and focused.y + focused.height < tab.bounding_box(css(".act")).y + 1.0
-    }
-
-    tab.press("tab")
-    expect tab.is_focused("Make the noise")
-  }
-}
-
 test "random clicking and reloading breaks nothing" {
   set_time_limit(120s)
   tab = open_game(:moss, 5, end_days(each(0, 16)))

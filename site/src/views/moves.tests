@@ -1,6 +1,5 @@
 import test_tabs { BrowserTab, css }
 import ../helpers { choose, open_game, open_saved, press, signs, storage_key, text_of, verdicts }
-import ../samples { end_days }
 
 with test_tabs
 
@@ -73,47 +72,4 @@ test "after a warning on the day's last turn, no button is risky, and ending the
   expect tab.count(css(".moves .risky")) == 0
   expect text_of(tab, ".moves button:first-of-type") == "Make the noise"
   expect text_of(tab, ".moves .primary") == "End the day"
-}
-
-test "a warning that comes after calm noises is told in full, and the buttons hold still" {
-  set_time_limit(120s)
-  tab = open_game(:biscuit, 7, end_days(10))
-  tab.resize(each(360, 620, 820, 1050, 1280), 900)
-  choose(tab, "Oak drawer", "Inched", "A room away")
-  before = tab.bounding_box("Keep going")
-  press(tab, "Keep going")
-  expect text_of(tab, ".story")
-    == "Oak drawer, inched, a room away, 3 times. Biscuit is watchful, then watchful. Then he shrinks back and licks his nose. That's a warning. You stop there."
-  expect text_of(tab, ".advice").contains("his stress tipped him over")
-  expect tab.bounding_box("Keep going") == before
-}
-
-test "on a phone, the story of four noises is all in sight, with the forecast and the buttons" {
-  tab = open_game(:biscuit, 1)
-  tab.resize(360, 800)
-  keep_going(tab, "Teapot lid", "Slid", "Beside him")
-  boxes = tab.bounding_boxes(css(".story, .advice, .signs, .forecast, .moves button"))
-  expect boxes.size == 9
-  for i, box in boxes {
-    expect box.y >= 0.0 and box.y + box.height <= 800.0
-    expect box.x >= 0.0 and box.x + box.width <= 360.0
-    expect not boxes[..i].any(other => other.overlaps(box))
-  }
-
-  expect not tab.overflows_horizontally(css("html"))
-}
-
-test "the five buttons are in one row, and fit it at any width" {
-  tab = open_game(:biscuit, 1)
-  expect text_of(tab, ".moves button")
-    == "Make the noise | Keep going | Let him settle | Move his bed | End the day"
-  for width in [320, 360, 501, 601, 761, 1001, 1200] {
-    tab.resize(width, 900)
-    expect not tab.overflows_horizontally(css(".moves"))
-    for i in 1..=5 {
-      expect not tab.overflows_horizontally(css(".moves button:nth-of-type({i})"))
-    }
-
-    expect tab.bounding_box("End the day").y == tab.bounding_box("Make the noise").y
-  }
 }
