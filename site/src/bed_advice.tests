@@ -1,4 +1,4 @@
-import test_tabs { BrowserTab, css }
+import test_tabs { BrowserTab }
 import ./advice { advice_for }
 import ./calendar { Day }
 import ./game { Move, replay }

@@ -1,4 +1,4 @@
-import ./game { Move, replay }
+import ./game { replay }
 import ./machines { Machine }
 import ./mornings { Accident }
 import ./props

@@ -1,4 +1,4 @@
-// Steps that the page tests share.
+// Steps that the page tests share. samples.tests has the noises and moves.
 import json
 import test_tabs { BrowserTab, css, open_blank_tab, wait }
 import ./game { Move }

@@ -1,5 +1,8 @@
+import test_tabs { css }
 import ./calendar
+import ./helpers { open_game, press, signs, text_of, verdicts }
 import ./props
+import ./samples { end_days }
 
 test "the machines come on six Mondays, and the pile driver is six weeks after the first day" {
   expect Machine.all.map(machine => calendar.date(machine.day))
@@ -63,3 +66,35 @@ test "the accidents and machines go on making the noises that they always have" 
 }
 
 fn digits(noise: Noise) -> Text { "{noise.depth}{noise.suddenness}{noise.distance}" }
+
+test "the generator works all week, and the page tells of an accident before it" with test_tabs {
+  tab = open_game(:pepper, 7)
+  for _ in 0..5 { press(tab, "End the day") }
+  expect text_of(tab, ".today") == "Saturday, March 13"
+  expect tab.texts(css(".diary li :is(.what, .verdict)")).chunks(2).map(line => line.join(": "))
+    == [
+      "The washing machine spins: Watchful",
+      "A motorbike tears past: Curious",
+      "The generator starts up: Watchful",
+      "The washing machine spins: Slept",
+      "The generator starts up: Curious",
+      "Someone tips out their bottles: Watchful",
+      "The generator starts up: Slept",
+    ]
+  expect text_of(tab, ".story")
+    == "Someone tips out their bottles. Pepper goes still and listens, then lets it pass. The generator starts up. Pepper sleeps right through it."
+  expect signs(tab)[0] == "Soft and loose"
+}
+
+test "a dog who's left to meet the stone saw warns, and after a sneeze it's too much"
+    with test_tabs {
+  tab = open_game(:pepper, 7, end_days(5))
+  press(tab, "End the day")
+  expect tab.texts(css(".diary small")).last() == "From the site: shrill, sharp, close by"
+  expect verdicts(tab)[7..] == ["Warning"]
+  press(tab, "End the day")
+  expect text_of(tab, ".story").starts_with("You sneeze.")
+  expect verdicts(tab)[8..] == ["Warning", "Too much"]
+  for _ in 7..18 { press(tab, "End the day") }
+  expect text_of(tab, ".total") == "27 noises" and text_of(tab, ".ending h2") == "He wasn't ready"
+}

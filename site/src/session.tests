@@ -1,5 +1,5 @@
 import test_tabs { BrowserTab, css, open_tab, wait }
-import ./helpers { choose, open_game, save_unheard, text_of }
+import ./helpers { choose, open_game, press, save_unheard, signs, storage_key, text_of }
 import ./samples { end_days, slam }
 
 with test_tabs
@@ -56,4 +56,35 @@ test "however a warning arrives, no move is taken until there's been time to see
 
   tab.press_in("Push on anyway", "enter")
   expect text_of(tab, ".turns") != turns
+}
+
+test "a double click can't push past a warning, or skip a day" {
+  tab = open_game(:biscuit, 1)
+  choose(tab, "Oak drawer", "Slammed", "Beside him")
+  tab.double_click("Make the noise")
+  wait(1s)
+  tab.press("enter")
+  wait(2s)
+  expect text_of(tab, ".turns") == "3 turns left" and signs(tab)[1] == "Tucked under"
+  tab.double_click("End the day")
+  expect text_of(tab, ".today") == "Wednesday, March 3"
+}
+
+test "on a phone, taking a dog home starts at the top, and a second tap costs no turn" {
+  tab = open_tab("/")
+  tab.resize(390, 700)
+  tab.click("Take Moss home")
+  expect tab.bounding_box(css("h1")).y >= 0.0 and tab.is_disabled("End the day")
+  wait(1s)
+  expect not tab.is_disabled("End the day")
+}
+
+test "each new game has accidents of its own" {
+  tab = open_tab("/")
+  press(tab, "Take Moss home")
+  first = tab.stored(:local, storage_key) else panic("nothing was saved")
+  for button in ["Start again", "Erase and start again", "Take Moss home"] { press(tab, button) }
+  expect tab.stored(:local, storage_key) is some(second)
+    and second.contains("seed")
+    and second != first
 }

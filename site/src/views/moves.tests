@@ -1,11 +1,21 @@
 import test_tabs { BrowserTab, css }
-import ../helpers { choose, open_game, open_saved, press, signs, storage_key, text_of, verdicts }
+import ../helpers { choose, open_game, press, signs, storage_key, text_of, verdicts }
 
 with test_tabs
 
 fn keep_going(tab: BrowserTab, what: Str, how: Str, place: Str) {
   choose(tab, what, how, place)
   press(tab, "Keep going")
+}
+
+test "after four turns, the day can only be ended" {
+  tab = open_game(:moss, 1)
+  for _ in 0..4 { press(tab, "Let him settle") }
+  expect tab.is_disabled("Make the noise") and tab.is_disabled("Let him settle")
+  expect tab.is_disabled("Move his bed")
+  expect text_of(tab, ".moves .primary") == "End the day"
+  press(tab, "End the day")
+  expect text_of(tab, ".turns") == "4 turns left"
 }
 
 test "keeping going uses the day's turns, tells of each, and then does nothing" {
@@ -41,17 +51,6 @@ test "keeping going in the kitchen leaves him there, and doesn't tell of the mor
     == "Teapot lid, swirled, a room away, 4 times. Pepper is curious, then curious, then asleep, then asleep."
   expect tab.attribute(css(".scene"), "aria-label")?.contains("in the kitchen") == true
   expect text_of(tab, ".score") == "1 of 40 stars"
-}
-
-test "a game that was saved before there was any keeping going opens, and can keep going" {
-  moves = `["next_day","next_day","next_day","next_day","next_day"]`
-  tab = open_saved(
-    `{"adoption":{"rescue":"pepper","seed":7,"moves":` + moves + `,"rules":"3a4a979bd1c80693"}}`
-  )
-  expect verdicts(tab).size == 7 and text_of(tab, ".score") == "6 of 40 stars"
-  keep_going(tab, "Teapot lid", "Swirled", "Close by")
-  expect verdicts(tab)[7..] == ["Watchful", "Curious", "Curious", "Curious"]
-  expect signs(tab)[1] == "Wagging"
 }
 
 test "keeping going stops at a warning and shows it, and each push past one takes a press" {

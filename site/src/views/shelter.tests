@@ -1,4 +1,4 @@
-import test_tabs { BrowserTab, css, open_tab, wait }
+import test_tabs { BrowserTab, open_tab, wait }
 import ../helpers { open_game, open_saved, press, storage_key, text_of }
 
 with test_tabs
@@ -110,4 +110,12 @@ test "the shelter follows what another tab does to the save" {
 
   press(open_tab("/"), "Take Moss home")
   expect text_of(tab, ".diary h2") == "Moss's diary"
+}
+
+test "a saved game that can't be read leads back to the shelter" {
+  tab = open_tab("/")
+  tab.store(:local, storage_key, `{"adoption": {"rescue": "wolf"}}`)
+  tab.reload()
+  tab.click("Take Moss home")
+  expect text_of(tab, ".today") == "Monday, March 1"
 }
