@@ -5,9 +5,6 @@ import ./machines { Machine }
 import ./noise { Noise }
 import ./room { Room }
 
-// When a move brings several noises, each sounds and spreads this long after the one before.
-pub const gap_between_noises = 1s
-
 // The mildest come first.
 pub table Accident | title: Str                       | noise: Noise {
   kettle           | "The kettle whistles"            | Noise(0, 1, 2)

@@ -2,16 +2,14 @@
 import storage
 import ./calendar { Day }
 import ./game { Game, Move, replay }
-import ./mornings { gap_between_noises }
 import ./noise { Noise }
+import ./pacing { gap_between_noises, pause_after_bad_sign, usual_pause }
 import ./props
 import ./rescue { Rescue }
 import ./saving { Saved }
 import ./speaker { Speaker }
 import ./voice { voice_of }
 
-const usual_pause = 450ms
-const pause_after_bad_sign = 1400ms
 const first_plan = Noise(2, 0, 3)
 
 live saved = storage.slot("dog-next-to-construction", Saved(), from_text: Saved.read)

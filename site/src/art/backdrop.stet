@@ -1,6 +1,12 @@
-// The parts of the scene that stay put: the site on the left, the house cut open, and the garden.
-// The scene is 1000 by 400.
+// What's behind the dog: the site on the left, the house cut open, and the garden. The house and
+// the garden change places when his bed is moved. The scene is 1000 by 400.
 import ../room { Room }
+
+// Their edges as they're drawn below, which is how they stand while he's in the living room.
+const house_left = 262
+const house_right = 894
+const garden_left = 880
+const garden_right = 1000
 
 // The building's frame gains a floor for each week that has gone by.
 pub view SiteGround(floors: Int) {
@@ -33,7 +39,11 @@ pub view Fence() {
 
 // The garden is on the side of the house that's further from him, so a noise there is far off.
 pub view HouseAndGarden(room: Room) {
-  (garden_shift, house_shift) = if room == :kitchen { (-618, 106) } else { (0, 0) }
+  (garden_shift, house_shift) = if room == :kitchen {
+    (house_left - garden_left, garden_right - house_right)
+  } else {
+    (0, 0)
+  }
 
   <g class="garden" transform="translate({garden_shift} 0)"><Garden/></g>
   <g transform="translate({house_shift} 0)"><House room={room}/></g>
