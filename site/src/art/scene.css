@@ -1,4 +1,4 @@
-/* In a short window the roof is cropped, which leaves room for the controls. */
+/* In a short window the roof is cropped, which leaves 29.5rem for the title, the reading and the controls. */
 .scene { width: 100%; max-height: max(13.9rem, 100dvh - 29.5rem); overflow: hidden; }
 
 /* The day wears on as its turns are spent. */

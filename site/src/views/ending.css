@@ -14,10 +14,12 @@ label { flex: 1 1 16rem; gap: 0.1rem; font-weight: 400; }
 input { width: 100%; }
 button { min-height: 2.7rem; }
 
+/* Phone: the machines' stars go three to a row. */
 @media (max-width: 600px) {
   li { flex-basis: 30%; }
 }
 
+/* Tiny phone: they go two to a row. */
 @media (width < 320px) {
   li { flex-basis: 45%; }
 }

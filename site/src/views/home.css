@@ -15,6 +15,7 @@ main { display: grid; grid-template-columns: minmax(0, 1fr) 27rem; gap: 1rem; }
 /* What's scrolled into view has to clear them. */
 .room :global(:is(.reading, input)) { scroll-margin-bottom: 6.5rem; }
 
+/* Short laptop: the spacing gives way, so that the buttons hide no choice. */
 @media (width > 1000px) and (height < 780px) {
   .home { max-width: 80rem; }
   header { min-height: 2.7rem; }
@@ -23,12 +24,14 @@ main { display: grid; grid-template-columns: minmax(0, 1fr) 27rem; gap: 1rem; }
   .act { padding-block: 0.3rem; }
 }
 
+/* One column. style.css lists these sizes, and the narrow sheet follows from this one. */
 @media (max-width: 1000px) {
   nav span { display: none; }
   main { grid-template-columns: minmax(0, 1fr); }
   .papers { grid-template-columns: repeat(auto-fit, minmax(min(24rem, 100%), 1fr)); align-items: start; }
 }
 
+/* Phone: the title has a line to itself. */
 @media (max-width: 600px) {
   .home { padding-inline: 0.4rem; }
   header { padding: 0.5rem 0.3rem 0.2rem; }

@@ -9,15 +9,18 @@ button { min-height: 2.7rem; padding-inline: 0.4rem; font-size: 0.88rem; font-we
 .turns i { flex: none; width: 0.75rem; height: 0.75rem; border: 2px solid var(--primary); border-radius: 50%; background: var(--primary); }
 .turns .spent { border-color: var(--rule); background: none; }
 
+/* Narrow sheet (see style.css): the count of turns goes below its dots. */
 @media (max-width: 760px), (1000px < width < 1200px) {
   .moves { --turns-width: 3.7rem; gap: 0.3rem; }
   .turns { flex-wrap: wrap; gap: 0.1rem 0.25rem; line-height: 1.1; }
 }
 
+/* Phone: the buttons have no room for icons. */
 @media (max-width: 600px) {
   button :global(svg) { display: none; }
 }
 
+/* The forecast may take two lines here, so it always has room for them. */
 @media (max-width: 500px) {
   .forecast { align-content: center; min-height: 2lh; font-size: 0.8rem; }
   .turns { column-gap: 0.15rem; font-size: 0.75rem; }
@@ -26,6 +29,7 @@ button { min-height: 2.7rem; padding-inline: 0.4rem; font-size: 0.88rem; font-we
   button { padding-inline: 0.15rem; font-size: 0.82rem; }
 }
 
+/* Tiny phone: five buttons still share a row. */
 @media (width < 320px) {
   .moves { --turns-width: 3.5rem; column-gap: 0.15rem; }
   button { padding-inline: 0.1rem; font-size: 0.75rem; }

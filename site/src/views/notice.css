@@ -33,6 +33,7 @@ small { flex-basis: 100%; }
   text-align: center;
 }
 
+/* Two machines no longer fit side by side. */
 @media (max-width: 460px) {
   ol { grid-template: none / 1fr; grid-auto-flow: row; }
   .thumbnail { width: 2.4rem; margin-right: 0.3rem; }

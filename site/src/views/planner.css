@@ -31,15 +31,18 @@ label:has(:focus-visible) { outline: 2px solid var(--ink); outline-offset: 1px; 
 label:has(:disabled) { border-style: dashed; background: none; opacity: 0.45; }
 .prop { flex: none; width: 2.15rem; }
 
+/* Snug sheet (see style.css): a tile only just holds its picture beside its words. */
 @media (760px < width < 840px), (1200px <= width < 1280px) {
   label { gap: 0.15rem; padding-inline: 0.15rem; font-size: 0.78rem; }
   .prop { width: 1.75rem; }
 }
 
+/* Narrow sheet: the picture goes above the words. */
 @media (max-width: 760px), (1000px < width < 1200px) {
   label { flex-direction: column; gap: 0.1rem; padding: 0.25rem 0.1rem; font-size: 0.75rem; text-align: center; }
 }
 
+/* Phone: each row's title goes above its tiles. */
 @media (max-width: 600px) {
   .line { grid-template-columns: 1fr; gap: 0.15rem; }
   .line p { display: flex; align-items: baseline; gap: 0.4rem; }
@@ -47,11 +50,12 @@ label:has(:disabled) { border-style: dashed; background: none; opacity: 0.45; }
   label { font-size: 0.68rem; }
 }
 
+/* Small phone. */
 @media (width < 360px) {
   .prop { width: 1.75rem; }
 }
 
-/* Six tiles no longer fit in a row, so they make two rows of three. */
+/* Tiny phone: six tiles no longer fit in a row, so they make two rows of three. */
 @media (width < 320px) {
   .choices:has(> :nth-child(6)) label { flex-basis: 30%; }
 }
