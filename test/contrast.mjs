@@ -2,8 +2,13 @@
 // Looks at the page with forced colors, as in a high contrast theme, on black and on white.
 import assert from "node:assert/strict";
 import { runChecks } from "./support/browser.mjs";
-import { expectRingsToMatchTheLegend } from "./support/colors.mjs";
-import { endDays, openSaved, practice } from "./support/games.mjs";
+import {
+  boxesOf,
+  changesFrom,
+  expectRingsToMatchTheLegend,
+  pixelsWhere,
+} from "./support/colors.mjs";
+import { endDays, openGame, practice, reducedMotion } from "./support/games.mjs";
 
 // These are WCAG's ratios.
 const [plainShape, plainText] = [3, 4.5];
@@ -14,36 +19,17 @@ function contrast(a, b) {
   return Math.max(light(a) / light(b), light(b) / light(a));
 }
 
-async function openOn(page, scheme, name, moves) {
-  await page.setMedia({
-    "forced-colors": "active",
-    "prefers-color-scheme": scheme,
-    "prefers-reduced-motion": "reduce",
-  });
-  await openSaved(page, name, moves);
-}
+const isPlainShape = (a, b) => contrast(a, b) >= plainShape;
 
-function boxesOf(page, selector) {
-  const measure = (target) =>
-    [...document.querySelectorAll(target)].map((element) => ({
-      ...element.getBoundingClientRect().toJSON(),
-      text: element.textContent,
-    }));
-  return page.run(measure, selector);
-}
-
-function countPixels({ left, right, top, bottom }, isCounted) {
-  let count = 0;
-  for (let y = top; y < bottom; y++) {
-    for (let x = left; x < right; x++) if (isCounted(x, y)) count += 1;
-  }
-
-  return count;
-}
+const forcedColors = (scheme) => ({
+  ...reducedMotion,
+  "forced-colors": "active",
+  "prefers-color-scheme": scheme,
+});
 
 async function choicesTurnsAndTheMapArePlain(page) {
   for (const scheme of ["dark", "light"]) {
-    await openOn(page, scheme, "Pepper", [...endDays(7), "settle"]);
+    await openGame(page, "Pepper", [...endDays(7), "settle"], forcedColors(scheme));
     const { colorAt } = await page.picture();
     const standsOut = (x, y, ratio = plainShape) => contrast(colorAt(x, y), colorAt(2, 2)) >= ratio;
 
@@ -57,14 +43,14 @@ async function choicesTurnsAndTheMapArePlain(page) {
 
     await expectRingsToMatchTheLegend(page);
     for (const heading of await boxesOf(page, ".across, .down")) {
-      const ink = countPixels(heading, (x, y) => standsOut(x, y, plainText));
+      const ink = pixelsWhere(heading, (x, y) => standsOut(x, y, plainText)).length;
       assert(ink >= 5 * heading.text.length, `"${heading.text}" is faint in ${scheme}`);
     }
 
     // Near its corner, the frame is clear of the rings.
     const [frame] = await boxesOf(page, ".planned rect");
     const corner = { ...frame, right: frame.left + 6, bottom: frame.top + 6 };
-    assert(countPixels(corner, standsOut) >= 6, `the cursor is faint in ${scheme}`);
+    assert(pixelsWhere(corner, standsOut).length >= 6, `the cursor is faint in ${scheme}`);
   }
 }
 
@@ -88,18 +74,17 @@ async function everyCueIsPlain(page) {
   const faint = new Set();
   await page.resize(1280, 1100);
   for (const scheme of ["dark", "light"]) {
-    await openOn(page, scheme, "Biscuit", [practice(0, 0, 3), practice(5, 3, 0)]);
+    await openGame(page, "Biscuit", [practice(0, 0, 3), practice(5, 3, 0)], forcedColors(scheme));
     for (const [selector, remove] of cues) {
       await page.load();
       await page.run(() => document.querySelector(":checked").focus({ focusVisible: true }));
-      const [boxes, shown] = [await boxesOf(page, selector), await page.picture()];
+      const boxes = await boxesOf(page, selector);
       assert(boxes.length > 0, `there's no ${selector}`);
-      await page.run(`(target) => document.querySelectorAll(target).forEach(${remove})`, selector);
-      const removed = await page.picture();
-      const changes = (x, y) => contrast(shown.colorAt(x, y), removed.colorAt(x, y)) >= plainShape;
+      const removeAll = `(target) => document.querySelectorAll(target).forEach(${remove})`;
+      const changedIn = await changesFrom(page, () => page.run(removeAll, selector), isPlainShape);
       for (const { left, right, top, bottom } of boxes) {
         const around = { left: left - 3, right: right + 3, top: top - 3, bottom: bottom + 3 };
-        if (countPixels(around, changes) < fewestPixels) faint.add(`${selector} in ${scheme}`);
+        if (changedIn(around).length < fewestPixels) faint.add(`${selector} in ${scheme}`);
       }
     }
   }

@@ -2,7 +2,7 @@
 // Measures every word on the page, at every width. Stet's page tests can only measure elements.
 import assert from "node:assert/strict";
 import { runChecks } from "./support/browser.mjs";
-import { endDays, openSaved, practice } from "./support/games.mjs";
+import { endDays, openGame, practice, reducedMotion } from "./support/games.mjs";
 
 // The page stops growing before the widest of these.
 const [narrowest, widest] = [280, 1400];
@@ -57,8 +57,7 @@ async function expectToFit(page, step) {
 
 // This has the longest words on the signs, the tiles and the buttons.
 async function aPanicFitsEveryWidth(page) {
-  await page.setMedia({ "prefers-reduced-motion": "reduce" });
-  await openSaved(page, "Biscuit", [practice(3, 5, 0), practice(3, 5, 0)]);
+  await openGame(page, "Biscuit", [practice(3, 5, 0), practice(3, 5, 0)], reducedMotion);
   await expectToFit(page, 1);
 }
 
@@ -68,7 +67,7 @@ async function theOtherScreensFit(page) {
     [practice(5, 0, 3), ...endDays(7), "settle"],
     endDays(18),
   ]) {
-    await openSaved(page, "Pepper", moves);
+    await openGame(page, "Pepper", moves, reducedMotion);
     await expectToFit(page, 20);
   }
 

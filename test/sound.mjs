@@ -2,7 +2,7 @@
 // Listens to what the page really plays. Stet's page tests only see which sounds are asked for.
 import assert from "node:assert/strict";
 import { runChecks } from "./support/browser.mjs";
-import { endDays, openSaved } from "./support/games.mjs";
+import { endDays, openGame, play } from "./support/games.mjs";
 
 // Runs in the page, and gives it a tape in place of the speakers. The tape only moves when it's
 // told to, so a slow machine hears just what a fast one does.
@@ -39,16 +39,10 @@ function loadTape(seconds) {
   };
 }
 
-// Every move changes this.
-function dayAndTurns() {
-  return [...document.querySelectorAll(".today, .turns")].map((it) => it.textContent).join();
-}
-
 // Opens a game on a tape of that many seconds. Times on it are in hundredths of a second.
 async function listen(page, name, moves, seconds) {
-  await openSaved(page, name, moves);
+  await openGame(page, name, moves);
   await page.run(loadTape, seconds);
-  const diarySize = () => page.run(() => document.querySelectorAll(".diary li").length);
   return {
     now: 0,
 
@@ -64,13 +58,7 @@ async function listen(page, name, moves, seconds) {
 
     hasTurns: () => page.run(() => !!document.querySelector(".turns i:not(.spent)")),
 
-    // Gives the number of noises that the move brought.
-    async play(button) {
-      const [heard, before] = [await diarySize(), await page.run(dayAndTurns)];
-      await page.click(button);
-      await page.until(`(before) => (${dayAndTurns})() !== before`, before);
-      return (await diarySize()) - heard;
-    },
+    play: (button) => play(page, button),
 
     async finish() {
       const peaks = await page.run(() => tape.finish());
