@@ -1,9 +1,31 @@
 // Playing, from the shelter on. Each screen, and each other side of the page, has tests of its own.
-import test_tabs { css, open_tab }
+import test_tabs { BrowserTab, css, open_tab }
 import ./helpers { choose, open_game, press, signs, text_of }
 import ./samples { end_days, slam }
 
 with test_tabs
+
+test "README.md's first day goes as it says, whatever the seed" {
+  tab = open_tab("/")
+  press(tab, "Take Biscuit home")
+  expect_the_first_day(tab)
+  for seed in 0..8 { expect_the_first_day(open_game(:biscuit, u32(seed))) }
+}
+
+fn expect_the_first_day(tab: BrowserTab) {
+  choose(tab, "Teapot lid", "Swirled", "Far off")
+  press(tab, "Make the noise")
+  expect text_of(tab, ".story").ends_with("Biscuit looks up, interested.")
+  expect signs(tab)[1] == "Wagging" and text_of(tab, ".tally") == "3 of 144"
+  choose(tab, "Oak drawer", "Slammed", "Beside him")
+  press(tab, "Make the noise")
+  expect text_of(tab, ".story").ends_with("That's a warning.") and signs(tab)[1] == "Tucked under"
+  press(tab, "Let him settle")
+  expect signs(tab)[1] == "Lying easy" and text_of(tab, ".turns") == "1 turn left"
+  press(tab, "End the day")
+  expect text_of(tab, ".today") == "Wednesday, March 3"
+  tab.close()
+}
 
 test "a first gentle noise goes well, and is still there after a reload" {
   tab = open_tab("/")
