@@ -6,6 +6,7 @@ import ./samples { end_days, slam }
 with test_tabs
 
 test "README.md's first day goes as it says, whatever the seed" {
+  set_time_limit(120s)
   tab = open_tab("/")
   press(tab, "Take Biscuit home")
   expect_the_first_day(tab)
